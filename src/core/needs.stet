@@ -1,0 +1,79 @@
+// Which training a person needs, given their job, site and duties.
+
+// A renewal period. Where it's optional, none means that a pass is good for life.
+pub type Months = Int where 1 <= it <= 1200
+
+pub data Profile { job_id: Int, site_id: Int, duty_ids: List<Int> }
+
+// This applies to whoever meets every condition that it has, so one with none applies to everyone.
+pub data Requirement {
+  training_id: Int,
+  job_id: Int? = none,
+  site_id: Int? = none,
+  duty_id: Int? = none,
+  renewal_months: Months?,
+}
+
+pub data Need { training_id: Int, renewal_months: Months? }
+
+fn Requirement.applies_to(self, profile: Profile) -> Bool {
+  if @job_id is some(job_id) and job_id != profile.job_id { return false }
+  if @site_id is some(site_id) and site_id != profile.site_id { return false }
+  if @duty_id is some(duty_id) and not profile.duty_ids.has(duty_id) { return false }
+  true
+}
+
+fn stricter(a: Months?, b: Months?) -> Months? {
+  if a is some(first) and b is some(second) { min(first, second) } else { a else b }
+}
+
+pub fn needs_of(profile: Profile, requirements: [Requirement]) -> List<Need> {
+  // No training is listed twice.
+  claim every i in 0..result.size {
+    every j in 0..i { result[i].training_id != result[j].training_id }
+  }
+
+  // Whatever is demanded is listed, and nobody gets longer to renew than any demand allows.
+  claim every requirement in requirements {
+    if demands(requirement, profile) {
+      any need in result { honors(need, requirement) }
+    }
+  }
+
+  // Nothing else is listed, and no period is made up.
+  claim every need in result {
+    any requirement in requirements { demands(requirement, profile) and copies(need, requirement) }
+  }
+
+  var needs = List<Need>()
+  for requirement in requirements {
+    if not requirement.applies_to(profile) { continue }
+    Requirement { training_id, renewal_months, .. } = requirement
+    if needs.find_where(need => need.training_id == training_id) is some(at) {
+      needs[at].renewal_months = stricter(needs[at].renewal_months, renewal_months)
+    } else {
+      needs.push(Need { training_id, renewal_months })
+    }
+  }
+
+  needs
+}
+
+// ## The claims' terms
+
+spec fn demands(requirement: Requirement, profile: Profile) -> Bool {
+  (requirement.job_id is none or requirement.job_id == profile.job_id)
+    and (requirement.site_id is none or requirement.site_id == profile.site_id)
+    and (requirement.duty_id is none or any id in profile.duty_ids { requirement.duty_id == id })
+}
+
+spec fn honors(need: Need, requirement: Requirement) -> Bool {
+  need.training_id == requirement.training_id
+    and if requirement.renewal_months is some(most) {
+      need.renewal_months is some(months) and months <= most
+    }
+}
+
+spec fn copies(need: Need, requirement: Requirement) -> Bool {
+  need.training_id == requirement.training_id and need.renewal_months == requirement.renewal_months
+}
