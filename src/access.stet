@@ -5,9 +5,11 @@ import json { Json }
 import keys
 import sql { Row }
 import server/auth
-import server/http { Staff }
-import server/row_ids
+import server/http { SignedIn, Staff }
 import server/tables
+
+// Rows that the caller may change.
+pub type Editable<T> = sql.Writable<T, sql.Everyone>
 
 // ## Callers
 
@@ -17,6 +19,7 @@ pub type Role = manager | trainer | admin
 pub Role is Json
 pub Role is Row
 
+pub type User = SignedIn<Text>
 pub type Admin = Staff<Text>
 
 // The first migration adds this account.
@@ -45,11 +48,27 @@ pub fn sign_in(request: http.SignInRequest, admin_token: keys.Key) -> auth.SignI
 pub type Accounts {}
 Accounts is tables.Shared { name = "account" }
 
-// Each such line allows an `Id` of the table. A change that replies with a row's text needs one, so
-// that the reply isn't repeated after the row has been deleted.
-pub Accounts is row_ids.Table {
-  Key = Int
-  fn column() -> row_ids.Column { Accounts.whole().ids_in("id") }
-}
+pub fn accounts(_: Admin) -> Editable<Accounts> { Accounts.rows() }
 
-pub fn accounts(_: Admin) -> sql.Writable<Accounts, sql.Everyone> { Accounts.rows() }
+// ## The catalog
+// Everyone who is signed in may read these tables, and administrators may change them.
+
+pub type Sites {}
+Sites is tables.Shared { name = "site" }
+pub fn sites() -> sql.Rows<Sites> { Sites.rows().read_only() }
+pub fn sites_to_edit(_: Admin) -> Editable<Sites> { Sites.rows() }
+
+pub type Jobs {}
+Jobs is tables.Shared { name = "job" }
+pub fn jobs() -> sql.Rows<Jobs> { Jobs.rows().read_only() }
+pub fn jobs_to_edit(_: Admin) -> Editable<Jobs> { Jobs.rows() }
+
+pub type Duties {}
+Duties is tables.Shared { name = "duty" }
+pub fn duties() -> sql.Rows<Duties> { Duties.rows().read_only() }
+pub fn duties_to_edit(_: Admin) -> Editable<Duties> { Duties.rows() }
+
+pub type Trainings {}
+Trainings is tables.Shared { name = "training" }
+pub fn trainings() -> sql.Rows<Trainings> { Trainings.rows().read_only() }
+pub fn trainings_to_edit(_: Admin) -> Editable<Trainings> { Trainings.rows() }

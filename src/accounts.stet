@@ -4,11 +4,9 @@ import sql { Row }
 import server/auth
 import server/db { Page, Tx }
 import server/http { Created }
-import server/row
-import server/row_ids { Id }
 import server/verbs { Verbs }
-import ./access { Accounts, Admin, Role }
-import ./inputs { Name, Paging }
+import ./access { Admin, Role }
+import ./api { Added, Name, Paging }
 
 pub fn add_routes(edit router: http.Router<Text>) {
   router.read("GET /accounts", list_accounts)
@@ -20,17 +18,16 @@ pub fn add_routes(edit router: http.Router<Text>) {
 }
 
 data NewAccount is Json { name: Name, role: Role }
-data Account is Json, Row { id: Id<Accounts>, name: Text, role: Role }
+data Account is Json, Row { id: Int, name: Text, role: Role }
 
 fn list_accounts(admin: Admin, paging: Paging) -> Page<Account> {
   db.page<Account>(access.accounts(admin), "id", paging.page())
 }
 
-fn add_account(admin: Admin, edit tx: Tx, new: NewAccount) -> Created<Account> {
-  Created(row.required(tx.execute_one<Account>("""
-    insert into {access.accounts(admin)} (name, role) values ({new.name}, {new.role})
-    returning id, name, role
-    """)))
+fn add_account(admin: Admin, edit tx: Tx, new: NewAccount) -> Created<Added> {
+  api.created(tx.execute_one<Int>("""
+    insert into {access.accounts(admin)} (name, role) values ({new.name}, {new.role}) returning id
+    """))
 }
 
 // The account's last token stops working.

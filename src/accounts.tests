@@ -1,9 +1,9 @@
-import keys
+import keys { KeyChecks }
 import server/scenarios { anonymous }
 import ./scenes { add_user, admin, with_server }
 
 with scenarios
-with Keys, keys.KeyChecks = scenes.fake_keys()
+with Keys, KeyChecks = scenes.fake_keys()
 
 test "only an administrator manages accounts" {
   with_server(() => {

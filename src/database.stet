@@ -22,5 +22,14 @@ pub Migrations is db.Schema {
         insert into account (name, role) values ('admin', 'admin')
         """,
     ),
+    db.step(
+      "create_catalog",
+      """
+        create table site (id bigserial primary key, name text not null unique);
+        create table job (id bigserial primary key, name text not null unique);
+        create table duty (id bigserial primary key, name text not null unique);
+        create table training (id bigserial primary key, name text not null unique)
+        """,
+    ),
   ]
 }

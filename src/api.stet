@@ -1,0 +1,17 @@
+// The inputs and replies that several routes share.
+import json { Json }
+import server/http { Created }
+import server/owned
+import server/row
+
+pub type Name = Text
+  where not it.is_blank() and it.char_count() <= 200, "must have 1 to 200 characters"
+
+// Reads a list's `after` and `limit` from the query string.
+pub type Paging = owned.Wanted<500>
+
+pub data Added { id: Int }
+pub Added is Json
+
+// The reply to a POST, given what its `insert … returning id` returned.
+pub fn created(id: Int?) -> Created<Added> { Created(Added { id: row.required(id) }) }
