@@ -72,3 +72,18 @@ pub type Trainings {}
 Trainings is tables.Shared { name = "training" }
 pub fn trainings() -> sql.Rows<Trainings> { Trainings.rows().read_only() }
 pub fn trainings_to_edit(_: Admin) -> Editable<Trainings> { Trainings.rows() }
+
+pub type Requirements {}
+Requirements is tables.Shared { name = "requirement" }
+pub fn requirements() -> sql.Rows<Requirements> { Requirements.rows().read_only() }
+pub fn requirements_to_edit(_: Admin) -> Editable<Requirements> { Requirements.rows() }
+
+pub type Courses {}
+Courses is tables.Shared { name = "course" }
+pub fn courses() -> sql.Rows<Courses> { Courses.rows().read_only() }
+pub fn courses_to_edit(_: Admin) -> Editable<Courses> { Courses.rows() }
+
+pub type CourseTrainings {}
+CourseTrainings is tables.Shared { name = "course_training" }
+pub fn course_trainings() -> sql.Rows<CourseTrainings> { CourseTrainings.rows().read_only() }
+pub fn course_trainings_to_edit(_: Admin) -> Editable<CourseTrainings> { CourseTrainings.rows() }

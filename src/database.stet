@@ -31,5 +31,30 @@ pub Migrations is db.Schema {
         create table training (id bigserial primary key, name text not null unique)
         """,
     ),
+    db.step(
+      "create_requirement",
+      """
+        create table requirement (
+          id bigserial primary key,
+          training_id bigint not null references training,
+          job_id bigint references job,
+          site_id bigint references site,
+          duty_id bigint references duty,
+          renewal_months integer check (renewal_months between 1 and 1200))
+        """,
+    ),
+    db.step(
+      "create_course",
+      """
+        create table course (
+          id bigserial primary key,
+          name text not null unique,
+          is_refresher boolean not null);
+        create table course_training (
+          course_id bigint not null references course on delete cascade,
+          training_id bigint not null references training,
+          primary key (course_id, training_id))
+        """,
+    ),
   ]
 }

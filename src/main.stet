@@ -13,11 +13,15 @@ import server/http
 import ./access { Role }
 import ./accounts
 import ./catalog
+import ./courses
 import ./database
+import ./requirements
 
 fn add_routes(edit router: http.Router<Text>) {
   accounts.add_routes(edit router)
   catalog.add_routes(edit router)
+  requirements.add_routes(edit router)
+  courses.add_routes(edit router)
   router.health("/healthz", () => true)
 }
 

@@ -1,4 +1,5 @@
 // Which training a person needs, given their job, site and duties.
+import sql { Row }
 
 // A renewal period. Where it's optional, none means that a pass is good for life.
 pub type Months = Int where 1 <= it <= 1200
@@ -13,6 +14,8 @@ pub data Requirement {
   duty_id: Int? = none,
   renewal_months: Months?,
 }
+
+pub Requirement is Row
 
 pub data Need { training_id: Int, renewal_months: Months? }
 
