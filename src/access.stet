@@ -87,3 +87,42 @@ pub type CourseTrainings {}
 CourseTrainings is tables.Shared { name = "course_training" }
 pub fn course_trainings() -> sql.Rows<CourseTrainings> { CourseTrainings.rows().read_only() }
 pub fn course_trainings_to_edit(_: Admin) -> Editable<CourseTrainings> { CourseTrainings.rows() }
+
+// ## Employees
+
+pub type Employees {}
+Employees is tables.Shared { name = "employee" }
+
+// Some employees whom the caller may see. Only this module makes one, and it's the only way to the
+// rows that belong to them.
+pub type People { rows: Editable<Employees> }
+
+pub fn everyone(_: Admin) -> People { People { rows: Employees.rows() } }
+
+// Those whose manager the caller is. An administrator's team is the whole company.
+pub fn team(user: User) -> People {
+  if user.role >= Int(Role.admin) { return People { rows: Employees.rows() } }
+  account_id = user.id.to_int() else panic("sign_in gives each caller their account's id")
+  People { rows: Employees.rows().where("manager_id = {account_id}") }
+}
+
+// A trainer may look anyone up, in order to record their passes.
+pub fn roster(user: User) -> People {
+  if user.role >= Int(Role.trainer) { People { rows: Employees.rows() } } else { team(user) }
+}
+
+pub fn People.where(take self, condition: sql.Where<Employees>) -> People {
+  People { rows: @rows.where(condition) }
+}
+
+pub fn People.employees(self) -> sql.Rows<Employees> { @rows.read_only() }
+pub fn employees_to_edit(_: Admin) -> Editable<Employees> { Employees.rows() }
+
+pub type HeldDuties {}
+HeldDuties is tables.Shared { name = "employee_duty" }
+
+pub fn People.duties(self) -> sql.Rows<HeldDuties> {
+  HeldDuties.rows().where("employee_id in (select employee.id from {@rows})").read_only()
+}
+
+pub fn held_duties_to_edit(_: Admin) -> Editable<HeldDuties> { HeldDuties.rows() }

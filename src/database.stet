@@ -56,5 +56,22 @@ pub Migrations is db.Schema {
           primary key (course_id, training_id))
         """,
     ),
+    db.step(
+      "create_employee",
+      """
+        create table employee (
+          id bigserial primary key,
+          name text not null,
+          job_id bigint not null references job,
+          site_id bigint not null references site,
+          manager_id bigint references account,
+          is_active boolean not null);
+        create index employee_by_manager on employee (manager_id, id);
+        create table employee_duty (
+          employee_id bigint not null references employee,
+          duty_id bigint not null references duty,
+          primary key (employee_id, duty_id))
+        """,
+    ),
   ]
 }

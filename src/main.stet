@@ -15,6 +15,7 @@ import ./accounts
 import ./catalog
 import ./courses
 import ./database
+import ./employees
 import ./requirements
 
 fn add_routes(edit router: http.Router<Text>) {
@@ -22,6 +23,7 @@ fn add_routes(edit router: http.Router<Text>) {
   catalog.add_routes(edit router)
   requirements.add_routes(edit router)
   courses.add_routes(edit router)
+  employees.add_routes(edit router)
   router.health("/healthz", () => true)
 }
 

@@ -32,3 +32,38 @@ pub fn add_user(name: Str, role: Str) -> User {
   id = add("/accounts", json.object().put("name", name).put("role", role).finish())
   User { id, client: with_token(name, admin().post("/accounts/{id}/token", "").text_at("token")) }
 }
+
+// The ids that `set_up_company` gives out.
+pub const north = 1
+pub const south = 2
+pub const driver = 1
+pub const clerk = 2
+pub const warden = 1
+pub const medic = 2
+pub const first_aid = 1
+pub const fire = 2
+
+pub data Company { mia: User, max: User, trainer: TestClient }
+
+// Adds two each of sites, jobs, duties, trainings and managers, and a trainer.
+pub fn set_up_company() -> Company {
+  for (path, names) in [
+    ("/sites", ["North", "South"]),
+    ("/jobs", ["Driver", "Clerk"]),
+    ("/duties", ["Warden", "Medic"]),
+    ("/trainings", ["First aid", "Fire"]),
+  ] {
+    for name in names { _ = add(path, json.object().put("name", name).finish()) }
+  }
+
+  Company {
+    mia: add_user("mia", "manager"),
+    max: add_user("max", "manager"),
+    trainer: add_user("tia", "trainer").client,
+  }
+}
+
+pub fn hire(name: Str, manager: User, site_id: Int = north, duty_ids: List<Int> = []) -> Int {
+  body = json.object().put("name", name).put("job_id", driver).put("site_id", site_id)
+  add("/employees", body.put("duty_ids", duty_ids).put("manager_id", manager.id).finish())
+}

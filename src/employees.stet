@@ -1,0 +1,100 @@
+// Administrators keep each employee's job, site, duties and manager. Someone who leaves is made
+// inactive and not deleted, so that the record of their training stays.
+import error
+import json { Json }
+import sql { Row }
+import server/db { Page, Tx }
+import server/http { Created }
+import server/row
+import server/verbs { Verbs }
+import ./access { Admin, People, User }
+import ./api { Added, Name, Paging }
+
+pub fn add_routes(edit router: http.Router<Text>) {
+  router.read("GET /employees", list_employees)
+  router.read("GET /employees/:id", show_employee)
+  router.change("POST /employees", add_employee)
+  router.change("PATCH /employees/:id", change_employee)
+}
+
+pub data Employee {
+  id: Int,
+  name: Text,
+  job_id: Int,
+  site_id: Int,
+  duty_ids: List<Int>,
+  manager_id: Int?,
+  is_active: Bool,
+}
+
+pub Employee is Json { writes_null = true }
+pub Employee is Row
+
+pub fn rows(people: People) -> sql.Rows<Employee> {
+  """
+    select id, name, job_id, site_id, manager_id, is_active, array(
+      select duty_id from {people.duties()} where employee_id = employee.id order by 1
+    ) as duty_ids
+    from {people.employees()}
+    """
+}
+
+// Narrows a list or a report to one site, or to one manager's team.
+pub data Filter { site_id: Int? = none, manager_id: Int? = none }
+pub Filter is http.Query { null_is_none = false }
+
+pub fn Filter.applied_to(self, take people: People) -> People {
+  if @site_id is some(id) { people = people.where("site_id = {id}") }
+  if @manager_id is some(id) { people = people.where("manager_id = {id}") }
+  people
+}
+
+fn list_employees(user: User, filter: Filter, paging: Paging) -> Page<Employee> {
+  db.page<Employee>(rows(filter.applied_to(access.roster(user))), "id", paging.page())
+}
+
+fn show_employee(user: User, id: Int) -> Employee {
+  error.found(db.find<Employee>(rows(access.roster(user)), id))
+}
+
+// What an administrator may set.
+data Details is Json, Row {
+  name: Name,
+  job_id: Int,
+  site_id: Int,
+  duty_ids: List<Int> = [],
+  manager_id: Int?,
+  is_active: Bool = true,
+}
+
+fn add_employee(admin: Admin, edit tx: Tx, new: Details) -> Created<Added> {
+  id = row.required(tx.execute_one<Int>("""
+    insert into {access.employees_to_edit(admin)} (name, job_id, site_id, manager_id, is_active)
+    values ({new.name}, {new.job_id}, {new.site_id}, {new.manager_id}, {new.is_active})
+    returning id
+    """))
+
+  set_duties(admin, edit tx, id, new.duty_ids)
+  api.created(id)
+}
+
+fn change_employee(admin: Admin, edit tx: Tx, id: Int, patch: http.Patch<Details>) {
+  current = tx.one<Details>("select * from {rows(access.everyone(admin))} where id = {id}")
+  new = patch.applied_to(error.found(current))
+  tx.must_change("""
+    update {access.employees_to_edit(admin)}
+    set name = {new.name}, job_id = {new.job_id}, site_id = {new.site_id},
+      manager_id = {new.manager_id}, is_active = {new.is_active}
+    where id = {id}
+    """)
+
+  set_duties(admin, edit tx, id, new.duty_ids)
+}
+
+data HeldDuty is Row { employee_id: Int, duty_id: Int }
+
+fn set_duties(admin: Admin, edit tx: Tx, employee_id: Int, duty_ids: [Int]) {
+  held = access.held_duties_to_edit(admin)
+  tx.execute("delete from {held} where employee_id = {employee_id}")
+  _ = tx.insert_all(held, Set.of(duty_ids).map(duty_id => HeldDuty { employee_id, duty_id }))
+}
