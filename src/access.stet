@@ -7,6 +7,7 @@ import sql { Row }
 import server/auth
 import server/http { SignedIn, Staff }
 import server/tables
+import server/verbs
 
 // Rows that the caller may change.
 pub type Editable<T> = sql.Writable<T, sql.Everyone>
@@ -20,7 +21,14 @@ pub Role is Json
 pub Role is Row
 
 pub type User = SignedIn<Text>
+pub type Trainer = verbs.HasRole<Text, 1>
 pub type Admin = Staff<Text>
+
+expect Int(Role.trainer) == 1
+
+pub fn account_id(user: User) -> Int {
+  user.id.to_int() else panic("sign_in gives each caller their account's id")
+}
 
 // The first migration adds this account.
 const admin_id: Str = "1"
@@ -102,8 +110,7 @@ pub fn everyone(_: Admin) -> People { People { rows: Employees.rows() } }
 // Those whose manager the caller is. An administrator's team is the whole company.
 pub fn team(user: User) -> People {
   if user.role >= Int(Role.admin) { return People { rows: Employees.rows() } }
-  account_id = user.id.to_int() else panic("sign_in gives each caller their account's id")
-  People { rows: Employees.rows().where("manager_id = {account_id}") }
+  People { rows: Employees.rows().where("manager_id = {account_id(user)}") }
 }
 
 // A trainer may look anyone up, in order to record their passes.
@@ -126,3 +133,12 @@ pub fn People.duties(self) -> sql.Rows<HeldDuties> {
 }
 
 pub fn held_duties_to_edit(_: Admin) -> Editable<HeldDuties> { HeldDuties.rows() }
+
+pub type Passes {}
+Passes is tables.Shared { name = "pass" }
+
+pub fn People.passes(self) -> sql.Rows<Passes> {
+  Passes.rows().where("employee_id in (select employee.id from {@rows})").read_only()
+}
+
+pub fn passes_to_edit(_: Trainer) -> Editable<Passes> { Passes.rows() }

@@ -1,5 +1,7 @@
 // The inputs and replies that several routes share.
+import error
 import json { Json }
+import time { Date }
 import server/http { Created }
 import server/owned
 import server/row
@@ -15,3 +17,10 @@ pub Added is Json
 
 // The reply to a POST, given what its `insert … returning id` returned.
 pub fn created(id: Int?) -> Created<Added> { Created(Added { id: row.required(id) }) }
+
+// Every site's day is taken to be UTC's.
+pub fn today() -> Date { time.date(Clock.now()) }
+
+pub fn bad_field(field: Str, reason: error.Sentence) -> error.Error {
+  error.with_field(error.bad_request(reason), field)
+}

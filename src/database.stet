@@ -73,5 +73,17 @@ pub Migrations is db.Schema {
           primary key (employee_id, duty_id))
         """,
     ),
+    db.step(
+      "create_pass",
+      """
+        create table pass (
+          id bigserial primary key,
+          employee_id bigint not null references employee,
+          course_id bigint not null references course,
+          day date not null,
+          recorded_by bigint not null references account,
+          unique (employee_id, course_id, day))
+        """,
+    ),
   ]
 }

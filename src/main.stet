@@ -16,6 +16,7 @@ import ./catalog
 import ./courses
 import ./database
 import ./employees
+import ./passes
 import ./requirements
 
 fn add_routes(edit router: http.Router<Text>) {
@@ -24,6 +25,7 @@ fn add_routes(edit router: http.Router<Text>) {
   requirements.add_routes(edit router)
   courses.add_routes(edit router)
   employees.add_routes(edit router)
+  passes.add_routes(edit router)
   router.health("/healthz", () => true)
 }
 

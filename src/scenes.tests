@@ -3,7 +3,7 @@
 import json
 import keys { FakeKeys }
 import server/db { Schema }
-import server/scenarios { TestClient, as_user }
+import server/scenarios { Reply, TestClient, as_user }
 import server/test_db
 import ./database
 import ./main as server
@@ -66,4 +66,14 @@ pub fn set_up_company() -> Company {
 pub fn hire(name: Str, manager: User, site_id: Int = north, duty_ids: List<Int> = []) -> Int {
   body = json.object().put("name", name).put("job_id", driver).put("site_id", site_id)
   add("/employees", body.put("duty_ids", duty_ids).put("manager_id", manager.id).finish())
+}
+
+pub fn add_course(name: Str, training_ids: List<Int>, is_refresher: Bool = false) -> Int {
+  body = json.object().put("name", name).put("training_ids", training_ids)
+  add("/courses", body.put("is_refresher", is_refresher).finish())
+}
+
+pub fn record_pass(client: TestClient, employee_id: Int, course_id: Int, day: Str) -> Reply {
+  body = json.object().put("employee_id", employee_id).put("course_id", course_id)
+  client.post("/passes", body.put("day", day).finish())
 }
