@@ -46,7 +46,8 @@ pub fn add_routes(edit router: http.Router<Text>) {
 }
 
 data Named is Json { name: Name }
-data Entry is Json, Row { id: Int, name: Text }
+pub data Entry { id: Int, name: Text }
+pub Entry is Json, Row
 
 fn list<T: sql.Named>(entries: sql.Rows<T>, paging: Paging) -> Page<Entry> {
   db.page<Entry>(entries, "id", paging.page())

@@ -16,6 +16,7 @@ import ./catalog
 import ./courses
 import ./database
 import ./employees
+import ./gaps
 import ./passes
 import ./requirements
 
@@ -26,6 +27,7 @@ fn add_routes(edit router: http.Router<Text>) {
   courses.add_routes(edit router)
   employees.add_routes(edit router)
   passes.add_routes(edit router)
+  gaps.add_routes(edit router)
   router.health("/healthz", () => true)
 }
 

@@ -77,3 +77,15 @@ pub fn record_pass(client: TestClient, employee_id: Int, course_id: Int, day: St
   body = json.object().put("employee_id", employee_id).put("course_id", course_id)
   client.post("/passes", body.put("day", day).finish())
 }
+
+pub fn demand(training_id: Int, renewal_months: Int, duty_id: Int? = none) {
+  body = json.object().put("training_id", training_id).put("renewal_months", renewal_months)
+  _ = add("/requirements", body.put("duty_id", duty_id).finish())
+}
+
+// Returns these fields of each item of a list in the reply, joined by spaces.
+pub fn column(reply: Reply, list: Str, fields: [Str]) -> List<Text> {
+  List.filled_by(reply.int_at("{list}.size"), at => {
+    fields.map(field => reply.json_at("{list}.{at}.{field}").replace("\"", "")).join(" ")
+  })
+}

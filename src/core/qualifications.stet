@@ -75,7 +75,7 @@ pub fn qualification_from(passes: [Pass], renewal: Months?) -> Qualification? {
 
 // Whether `day` comes before the renewal period that began on `start` has run out. In a month
 // that's too short for the day of `start`, it runs out on the last day.
-spec fn is_within(day: Date, start: Date, renewal: Months?) -> Bool {
+pub spec fn is_within(day: Date, start: Date, renewal: Months?) -> Bool {
   months = renewal else return true
   elapsed = (day.year - start.year) * 12 + day.month - start.month
   elapsed < months

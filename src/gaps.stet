@@ -1,0 +1,83 @@
+// Managers ask what one person needs, and who is lacking now or will be by a given date.
+import error
+import json { Json }
+import time { Date }
+import server/db { Tx }
+import server/http
+import server/verbs { Verbs }
+import ./access { User }
+import ./api
+import ./core/needs { Months }
+import ./core/standings { Standing, Status }
+import ./employees { Filter }
+import ./records
+
+pub fn add_routes(edit router: http.Router<Text>) {
+  router.query("GET /employees/:id/training", show_training)
+  router.query("GET /gaps", list_gaps)
+}
+
+// The last day that a question is about.
+pub data Horizon { by: Date? = none }
+pub Horizon is http.Query { null_is_none = false }
+
+// Only today's jobs and requirements are kept, so there's no true answer about the past.
+pub fn Horizon.last_day(self, today: Date) -> Date {
+  by = @by else today
+  if by < today { fail api.bad_field("by", "can't be in the past") }
+  by
+}
+
+data Line {
+  training_id: Int,
+  training: Text,
+  renewal_months: Months?,
+  status: Status,
+  passed_on: Date?,
+  lapses_on: Date?,
+}
+
+Line is Json { writes_null = true }
+
+fn line(standing: Standing, status: Status, names: Map<Int, Text>) -> Line {
+  Line {
+    training_id: standing.training_id,
+    training: names.get(standing.training_id) else panic("a foreign key keeps each training"),
+    renewal_months: standing.renewal_months,
+    status,
+    passed_on: standing.held?.passed_on,
+    lapses_on: standing.held?.lapses_on,
+  }
+}
+
+data Training is Json { by: Date, required: List<Line> }
+
+fn show_training(user: User, edit tx: Tx, id: Int, horizon: Horizon) -> Training {
+  today = api.today()
+  by = horizon.last_day(today)
+  [record] =
+    records.load(edit tx, access.roster(user).where("id = {id}")) else fail error.not_found()
+  names = records.training_names(edit tx)
+  Training { by, required: record.standings.map(each => line(each, each.status(today, by), names)) }
+}
+
+data Lacking is Json { employee_id: Int, name: Text, gaps: List<Line> }
+data Report is Json { by: Date, employees: List<Lacking> }
+
+// Whoever has the most urgent gap comes first.
+fn list_gaps(user: User, edit tx: Tx, horizon: Horizon, filter: Filter) -> Report {
+  today = api.today()
+  by = horizon.last_day(today)
+  names = records.training_names(edit tx)
+  var lacking = records.load_lacking(edit tx, filter.applied_to(access.team(user)), by)
+  lacking.sort_by(record => record.standings[0].urgency())
+
+  Report {
+    by,
+    employees: lacking.map(record => Lacking {
+      employee_id: record.employee.id,
+      name: record.employee.name,
+      gaps: record.standings.map(gap => line(gap, gap.status(today, by), names)),
+    }),
+  }
+}

@@ -1,0 +1,60 @@
+// Reads employees' training records, and works out where each of them stands.
+import sql { Row }
+import time { Date }
+import server/db { Tx }
+import ./access { People }
+import ./catalog { Entry }
+import ./core/needs { Profile, Requirement }
+import ./core/qualifications { Pass }
+import ./core/standings { Credit, Standing }
+import ./employees { Employee }
+
+pub data Record { employee: Employee, standings: List<Standing> }
+
+data CreditRow is Row { employee_id: Int, training_id: Int, day: Date, is_refresher: Bool }
+
+// The records are in order of id, and each one's standings in order of urgency.
+pub fn load(edit tx: Tx, people: People) -> List<Record> {
+  requirements = tx.all<Requirement>("select * from {access.requirements()}")
+  credits = load_credits(edit tx, people)
+  tx.all<Employee>("select * from {employees.rows(people)} order by id").map(employee => {
+    Employee { id, job_id, site_id, duty_ids, .. } = employee
+    own = credits.get(id) else []
+    var found = needs.needs_of(Profile { job_id, site_id, duty_ids }, requirements)
+      .map(need => standings.standing_with(need, own))
+
+    found.sort_by(standing => (standing.urgency(), standing.training_id))
+    Record { employee, standings: found }
+  })
+}
+
+// Like `load`, for the active employees who are lacking on the day `by`, and with only their gaps.
+pub fn load_lacking(edit tx: Tx, people: People, by: Date) -> List<Record> {
+  var found = load(edit tx, people.where("is_active"))
+  for edit record in found {
+    record.standings.retain(standing => standing.is_lacking_on(by))
+  }
+
+  found.retain(record => not record.standings.is_empty())
+  found
+}
+
+// The keys are employees' ids.
+fn load_credits(edit tx: Tx, people: People) -> Map<Int, List<Credit>> {
+  var credits = Map<Int, List<Credit>>()
+  for CreditRow { employee_id, training_id, day, is_refresher } in tx.all<CreditRow>("""
+    select employee_id, training_id, day, is_refresher
+    from {people.passes()}
+    join {access.courses()} on course.id = pass.course_id
+    join {access.course_trainings()} on course_training.course_id = course.id
+    """) {
+    credits.get_or_insert(employee_id, [])
+      .push(Credit { training_id, pass: Pass { day, is_refresher } })
+  }
+
+  credits
+}
+
+pub fn training_names(edit tx: Tx) -> Map<Int, Text> {
+  Map.of(tx.all<Entry>("select * from {access.trainings()}"), entry => (entry.id, entry.name))
+}
