@@ -142,3 +142,29 @@ pub fn People.passes(self) -> sql.Rows<Passes> {
 }
 
 pub fn passes_to_edit(_: Trainer) -> Editable<Passes> { Passes.rows() }
+
+// ## Classes
+
+pub type Classes {}
+Classes is tables.Shared { name = "class" }
+pub fn classes() -> sql.Rows<Classes> { Classes.rows().read_only() }
+pub fn classes_to_edit(_: Trainer) -> Editable<Classes> { Classes.rows() }
+
+pub type Places {}
+Places is tables.Shared { name = "place" }
+
+fn People.all_places(self) -> Editable<Places> {
+  Places.rows().restrict_to("employee_id in (select employee.id from {@rows})")
+}
+
+pub fn People.places(self) -> sql.Rows<Places> { @all_places().read_only() }
+pub fn places_to_edit(user: User) -> Editable<Places> { team(user).all_places() }
+pub fn everyones_places(admin: Admin) -> Editable<Places> { everyone(admin).all_places() }
+
+pub data SeatsTaken { class_id: Int, taken: Int }
+pub SeatsTaken is Row
+
+// Anyone may know how full a class is, though not who is in it.
+pub fn seats_taken() -> sql.Rows<SeatsTaken> {
+  "select class_id, count(*) as taken from {Places.rows()} group by class_id"
+}

@@ -1,5 +1,6 @@
 // The tables. `stet test` checks every statement in the program against them.
 import server/db
+import server/db_rules
 import server/idempotency_sql
 
 pub type Migrations {}
@@ -84,6 +85,38 @@ pub Migrations is db.Schema {
           recorded_by bigint not null references account,
           unique (employee_id, course_id, day))
         """,
+    ),
+    db.step(
+      "create_class",
+      """
+        create table class (
+          id bigserial primary key,
+          course_id bigint not null references course,
+          site_id bigint references site,
+          day date not null,
+          capacity bigint not null check (capacity >= 0),
+          unique (day, id))
+        """,
+    ),
+    // A place repeats its class's day, so that a key can refuse two classes on one day.
+    db.step(
+      "create_place",
+      """
+        create table place (
+          class_id bigint not null,
+          day date not null,
+          employee_id bigint not null references employee,
+          is_confirmed boolean not null,
+          primary key (class_id, employee_id),
+          foreign key (day, class_id) references class (day, id) on delete cascade,
+          constraint one_class_a_day unique (employee_id, day))
+        """,
+    ),
+    db_rules.always(
+      "class_within_capacity",
+      "class",
+      "capacity >= (select count(*) from place where class_id = class.id)",
+      message: "The class would have more places than its capacity.",
     ),
   ]
 }

@@ -89,6 +89,12 @@ fn change_employee(admin: Admin, edit tx: Tx, id: Int, patch: http.Patch<Details
     """)
 
   set_duties(admin, edit tx, id, new.duty_ids)
+
+  // Someone who has left gives up their seats.
+  if not new.is_active {
+    places = access.everyones_places(admin)
+    tx.execute("delete from {places} where employee_id = {id} and day >= {api.today()}")
+  }
 }
 
 data HeldDuty is Row { employee_id: Int, duty_id: Int }

@@ -13,11 +13,13 @@ import server/http
 import ./access { Role }
 import ./accounts
 import ./catalog
+import ./classes
 import ./courses
 import ./database
 import ./employees
 import ./gaps
 import ./passes
+import ./places
 import ./requirements
 
 fn add_routes(edit router: http.Router<Text>) {
@@ -28,6 +30,8 @@ fn add_routes(edit router: http.Router<Text>) {
   employees.add_routes(edit router)
   passes.add_routes(edit router)
   gaps.add_routes(edit router)
+  classes.add_routes(edit router)
+  places.add_routes(edit router)
   router.health("/healthz", () => true)
 }
 

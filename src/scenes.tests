@@ -89,3 +89,12 @@ pub fn column(reply: Reply, list: Str, fields: [Str]) -> List<Text> {
     fields.map(field => reply.json_at("{list}.{at}.{field}").replace("\"", "")).join(" ")
   })
 }
+
+pub fn schedule(course_id: Int, day: Str, capacity: Int, site_id: Int? = none) -> Int {
+  body = json.object().put("course_id", course_id).put("day", day).put("capacity", capacity)
+  add("/classes", body.put("site_id", site_id).finish())
+}
+
+pub fn book(client: TestClient, class_id: Int, employee_id: Int) -> Int {
+  client.put("/classes/{class_id}/places/{employee_id}", "").status()
+}

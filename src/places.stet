@@ -1,0 +1,50 @@
+// Managers confirm their team's places in classes, or give them up.
+import error
+import json { Json }
+import sql { Row }
+import time { Date }
+import server/db { Page, Tx }
+import server/http
+import server/verbs { Verbs }
+import ./access { User }
+import ./api { Paging }
+import ./classes { Class }
+import ./employees { Employee, Filter }
+
+pub fn add_routes(edit router: http.Router<Text>) {
+  router.read("GET /places", list_upcoming)
+  router.read("GET /classes/:class_id/places", list_in_class)
+  router.change("PUT /classes/:class_id/places/:employee_id", confirm)
+  router.change("DELETE /classes/:class_id/places/:employee_id", give_up)
+}
+
+// One that isn't confirmed is a proposal. It holds a seat all the same.
+pub data Place { class_id: Int, day: Date, employee_id: Int, is_confirmed: Bool }
+pub Place is Json, Row
+
+fn list_upcoming(user: User, filter: Filter, paging: Paging) -> Page<Place> {
+  places = filter.applied_to(access.team(user)).places().where("day >= {api.today()}")
+  db.page<Place>(places, "day, employee_id", paging.page())
+}
+
+fn list_in_class(user: User, class_id: Int, paging: Paging) -> Page<Place> {
+  places = access.roster(user).places().where("class_id = {class_id}")
+  db.page<Place>(places, "employee_id", paging.page())
+}
+
+// Confirms the place that was proposed, or else takes a free seat. The database refuses that if the
+// class is full, or the employee has another on its day.
+fn confirm(user: User, edit tx: Tx, class_id: Int, employee_id: Int) {
+  employee = error.found(tx.find<Employee>(employees.rows(access.team(user)), employee_id))
+  class = error.found(tx.find<Class>(classes.on_or_after(api.today()), class_id))
+  if not employee.is_active { fail error.conflict("That employee has left.") }
+
+  places = access.places_to_edit(user)
+  tx.execute("delete from {places} where class_id = {class_id} and employee_id = {employee_id}")
+  tx.insert(places, Place { class_id, day: class.day, employee_id, is_confirmed: true })
+}
+
+fn give_up(user: User, edit tx: Tx, class_id: Int, employee_id: Int) {
+  places = access.places_to_edit(user)
+  tx.must_change("delete from {places} where class_id = {class_id} and employee_id = {employee_id}")
+}
