@@ -1,0 +1,113 @@
+// Which class is best for one gap of one person.
+import time { Date }
+import ./qualifications { Pass }
+import ./standings { Standing }
+
+// A class that's on offer. One with no site is open to every site.
+pub data Offer {
+  class_id: Int,
+  day: Date,
+  site_id: Int?,
+  is_refresher: Bool,
+  training_ids: List<Int>,
+  free_seats: Size,
+}
+
+// `booked` has the classes in which they already hold a place.
+pub data Person { site_id: Int, gaps: List<Standing>, booked: List<Offer> }
+
+// A plan has classes after `today`, for the gaps that will be open by the day `by`.
+pub data Window { today: Date, by: Date }
+
+// Whether a pass in this class would count, and would put the lapse off. Only recorded passes are
+// relied on, so a refresher is never planned on top of a course that someone might fail.
+pub fn Offer.closes(self, gap: Standing) -> Bool {
+  // Nobody is sent to a class in something else, or to a refresher after they've lapsed.
+  claim if result {
+    @training_ids.has(gap.training_id) and not (@is_refresher and gap.is_lacking_on(@day))
+  }
+
+  // A full course is always a way back.
+  claim if @training_ids.has(gap.training_id) and not @is_refresher and gap.is_lacking_on(@day) {
+    result
+  }
+
+  if not @training_ids.has(gap.training_id) { return false }
+  held = gap.held else return not @is_refresher
+  lapses_on = held.lapses_on else return false
+  Pass { day: @day, is_refresher: @is_refresher }.counts_after(held)
+    and qualifications.earned_on(@day, gap.renewal_months).lasts_through(lapses_on)
+}
+
+pub fn Offer.is_open_to(self, site_id: Int, today: Date) -> Bool {
+  @day > today and (@site_id is none or @site_id == site_id)
+}
+
+// When a class comes for a gap, from best to worst. The first two both come before the lapse, but
+// a pass in the second would itself lapse by the date that was asked about.
+type Timing = lasting | before_lapse | by_the_date | later
+
+fn Offer.timing(self, gap: Standing, by: Date) -> Timing {
+  if gap.is_lacking_on(@day) {
+    return if @day <= by { :by_the_date } else { :later }
+  }
+
+  if qualifications.earned_on(@day, gap.renewal_months).lasts_through(by) {
+    :lasting
+  } else {
+    :before_lapse
+  }
+}
+
+// Whether the class closes the gap with better timing than any that's already booked.
+fn Offer.helps(self, gap: Standing, booked: [Offer], by: Date) -> Bool {
+  @closes(gap) and booked.all(other => {
+    not other.closes(gap) or Int(@timing(gap, by)) < Int(other.timing(gap, by))
+  })
+}
+
+pub fn Offer.suits(self, person: Person, gap: Standing, window: Window) -> Bool {
+  @free_seats > 0
+    and @is_open_to(person.site_id, window.today)
+    and @helps(gap, person.booked, window.by)
+    and person.booked.all(other => other.day != @day)
+}
+
+// The lowest is best: by its timing, then by how many gaps it closes, and then the earliest.
+fn Offer.rank(self, person: Person, gap: Standing, by: Date) -> (Int, Int, Date) {
+  closed = person.gaps.count(each => @helps(each, person.booked, by))
+  (Int(@timing(gap, by)), -closed, @day)
+}
+
+// Returns the position of the best offer, and of the first if several are as good.
+pub fn best_offer(offers: [Offer], person: Person, gap: Standing, window: Window) -> Size? {
+  claim (result is none) == every offer in offers { not offer.suits(person, gap, window) }
+  claim if result is some(at) { at < offers.size and offers[at].suits(person, gap, window) }
+  claim if result is some(at) {
+    every offer in offers {
+      if offer.suits(person, gap, window) {
+        offers[at].rank(person, gap, window.by) <= offer.rank(person, gap, window.by)
+      }
+    }
+  }
+
+  // Nobody is left to lapse when there's a class that would prevent it.
+  claim if result is some(at) and gap.is_lacking_on(offers[at].day) {
+    every offer in offers {
+      if offer.suits(person, gap, window) { gap.is_lacking_on(offer.day) }
+    }
+  }
+
+  var best: Size? = none
+  for at, offer in offers {
+    if not offer.suits(person, gap, window) { continue }
+    if best is some(leader)
+        and offers[leader].rank(person, gap, window.by) <= offer.rank(person, gap, window.by) {
+      continue
+    }
+
+    best = at
+  }
+
+  best
+}

@@ -1,0 +1,46 @@
+import ./samples { full, lapsing, missing, refresher, until, with_gaps }
+
+// Chooses for the person's first gap.
+fn choice(person: Person, offers: [Offer], by: Str = "2027-06-30") -> Size? {
+  best_offer(offers, person, person.gaps[0], until(by))
+}
+
+test "a course that closes more gaps wins, and then the earlier class" {
+  offers = [full("2027-03-10", [1]), full("2027-03-05", [1, 3]), full("2027-04-01", [1, 2])]
+  expect choice(with_gaps([missing(1), missing(2)]), offers) == 2
+  expect choice(with_gaps([missing(1)]), offers) == 1
+}
+
+test "closing more gaps isn't worth a lapse, or missing the date" {
+  offers = [full("2027-05-01", [1, 2]), full("2027-04-01", [1])]
+  expect choice(with_gaps([lapsing(1, "2027-05-01"), missing(2)]), offers) == 1
+  expect choice(with_gaps([missing(1), missing(2)]), offers, "2027-04-30") == 1
+  expect choice(with_gaps([missing(1), missing(2)]), offers, "2027-03-01") == 0
+}
+
+test "a refresher is only for someone who is still qualified on its day" {
+  offers = [refresher("2027-04-01", [1])]
+  expect choice(with_gaps([lapsing(1, "2027-04-02")]), offers) == 0
+  expect choice(with_gaps([lapsing(1, "2027-04-01")]), offers) is none
+  expect choice(with_gaps([missing(1)]), offers) is none
+}
+
+test "a class has to be after today, at the person's site, with a seat, on a free day" {
+  person = Person { ..with_gaps([missing(1)]), booked: [full("2027-03-09", [2])] }
+  fine = Offer { ..full("2027-03-02", [1]), site_id: 1 }
+  expect choice(person, [fine]) == 0
+  expect choice(person, [Offer { ..fine, site_id: 2 }, Offer { ..fine, free_seats: 0 }]) is none
+  expect choice(person, [full("2027-03-01", [1]), full("2027-03-09", [1])]) is none
+}
+
+test "a gap that has a place gets another only if its timing is better" {
+  person = Person { ..with_gaps([lapsing(1, "2027-05-01")]), booked: [full("2027-06-01", [1])] }
+  expect choice(person, [full("2027-05-15", [1])]) is none
+  expect choice(person, [full("2027-04-15", [1])]) == 0
+}
+
+test "for a distant date, a renewal that lasts until then wins, but nobody waits for one" {
+  offers = [full("2027-03-10", [1]), full("2027-11-01", [1])]
+  expect choice(with_gaps([lapsing(1, "2027-12-01")]), offers, "2028-06-01") == 1
+  expect choice(with_gaps([missing(1)]), offers, each("2028-06-01", "9999-12-31")) == 0
+}

@@ -1,0 +1,28 @@
+// Short ways to write the values that the planner's tests need.
+import time { Date }
+import ./choices { Offer, Person, Window }
+import ./qualifications { Qualification }
+import ./standings { Standing }
+
+pub fn date(text: Str) -> Date { Date.parse(text) else panic("a test's date is valid") }
+
+pub fn until(by: Str) -> Window { Window { today: date("2027-03-01"), by: date(by) } }
+
+pub fn missing(training_id: Int) -> Standing {
+  Standing { training_id, renewal_months: 12, held: none }
+}
+
+pub fn lapsing(training_id: Int, day: Str) -> Standing {
+  passed_on = date(day).plus_months(-12) else panic("a test's date is recent")
+  Standing { training_id, renewal_months: 12, held: Qualification { passed_on, lapses_on: date(day) } }
+}
+
+pub fn full(day: Str, take training_ids: List<Int>, free_seats: Size = 1) -> Offer {
+  Offer { class_id: 0, day: date(day), site_id: none, is_refresher: false, training_ids, free_seats }
+}
+
+pub fn refresher(day: Str, take training_ids: List<Int>) -> Offer {
+  Offer { ..full(day, training_ids), is_refresher: true }
+}
+
+pub fn with_gaps(take gaps: List<Standing>) -> Person { Person { site_id: 1, gaps, booked: [] } }
