@@ -14,11 +14,22 @@ pub fn missing(training_id: Int) -> Standing {
 
 pub fn lapsing(training_id: Int, day: Str) -> Standing {
   passed_on = date(day).plus_months(-12) else panic("a test's date is recent")
-  Standing { training_id, renewal_months: 12, held: Qualification { passed_on, lapses_on: date(day) } }
+  Standing {
+    training_id,
+    renewal_months: 12,
+    held: Qualification { passed_on, lapses_on: date(day) },
+  }
 }
 
 pub fn full(day: Str, take training_ids: List<Int>, free_seats: Size = 1) -> Offer {
-  Offer { class_id: 0, day: date(day), site_id: none, is_refresher: false, training_ids, free_seats }
+  Offer {
+    class_id: 0,
+    day: date(day),
+    site_id: none,
+    is_refresher: false,
+    training_ids,
+    free_seats,
+  }
 }
 
 pub fn refresher(day: Str, take training_ids: List<Int>) -> Offer {

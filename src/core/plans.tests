@@ -1,0 +1,80 @@
+import ./samples { date, full, lapsing, missing, refresher, until, with_gaps }
+
+// Returns each proposal's person and offer.
+fn plan(people: [Person], offers: [Offer]) -> List<(Int, Int)> {
+  propose(people, offers, until("2027-06-30")).map(each => (Int(each.person), Int(each.offer)))
+}
+
+test "scarce seats go to the most urgent gaps" {
+  people = [
+    lapsing(1, "2027-06-01"),
+    lapsing(1, "2027-01-01"),
+    lapsing(1, "2027-04-01"),
+    missing(1),
+  ].map(gap => with_gaps([gap]))
+
+  expect plan(people, [full("2027-03-10", [1], 3)]) == [(3, 0), (1, 0), (2, 0)]
+}
+
+test "of two who are as urgent, the last seat goes to the one with more gaps" {
+  people = [with_gaps([missing(1)]), with_gaps([missing(1), missing(2)])]
+  expect plan(people, [full("2027-03-10", [1, 2]), full("2027-03-20", [1])]) == [(1, 0), (0, 1)]
+}
+
+test "two gaps get classes on different days" {
+  offers = [full("2027-03-10", [1]), full("2027-03-10", [2]), full("2027-03-11", [2])]
+  expect plan([with_gaps([missing(1), missing(2)])], offers) == [(0, 0), (0, 2)]
+}
+
+test "a gap that a shared course would close too late gets its own class" {
+  person = with_gaps([missing(1), lapsing(2, "2027-04-01")])
+  offers = [full("2027-05-01", [1, 2]), refresher("2027-03-20", [2])]
+  expect plan([person], offers) == [(0, 0), (0, 1)]
+}
+
+test "there may be nobody, or nothing on offer" {
+  expect plan([], [full("2027-03-10", [1])]).is_empty()
+  expect plan([with_gaps([missing(1)]), with_gaps([])], []).is_empty()
+}
+
+// With so few values, people often compete for a seat and classes often share a day.
+type Few = Int where 0 <= it <= 3
+data SmallGap { training_id: Few, lapse_month: Few? }
+data SmallClass { month: Few, training_ids: List<Few>, is_refresher: Bool, seats: Few }
+
+fn day_in(month: Few) -> Text { "2027-0{month + 3}-01" }
+
+test "a seat that would close a gap is only ever withheld for one that's as urgent" (
+  gaps_by_person: List<List<SmallGap>>,
+  classes: List<SmallClass>,
+) {
+  people = gaps_by_person.map(gaps => with_gaps(gaps.map(gap => {
+    if gap.lapse_month is some(month) {
+      lapsing(gap.training_id, day_in(month))
+    } else {
+      missing(gap.training_id)
+    }
+  })))
+
+  offers = classes.map(class => Offer {
+    ..full(day_in(class.month), class.training_ids.map(id => Int(id)), class.seats),
+    is_refresher: class.is_refresher,
+  })
+
+  proposals = plan(people, offers)
+  for who, person in people {
+    own = proposals.filter(each => each.0 == who).map(each => offers[each.1])
+    for gap in person.gaps {
+      if own.any(offer => offer.closes(gap)) { continue }
+      for at, offer in offers {
+        if offer.day == date("2027-03-01") or own.any(other => other.day == offer.day) { continue }
+        if not offer.closes(gap) { continue }
+        seated = proposals.filter(each => each.1 == at).map(each => people[each.0])
+        expect seated.size == offer.free_seats
+        expect seated.all(rival => {
+          rival.gaps.any(theirs => offer.closes(theirs) and theirs.urgency() <= gap.urgency())
+        })
+      }
+    }
+  }
+}
