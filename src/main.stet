@@ -20,6 +20,7 @@ import ./employees
 import ./gaps
 import ./passes
 import ./places
+import ./proposals
 import ./requirements
 
 fn add_routes(edit router: http.Router<Text>) {
@@ -32,6 +33,7 @@ fn add_routes(edit router: http.Router<Text>) {
   gaps.add_routes(edit router)
   classes.add_routes(edit router)
   places.add_routes(edit router)
+  proposals.add_routes(edit router)
   router.health("/healthz", () => true)
 }
 

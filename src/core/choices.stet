@@ -1,4 +1,5 @@
 // Which class is best for one gap of one person.
+import sql { Row }
 import time { Date }
 import ./qualifications { Pass }
 import ./standings { Standing }
@@ -12,6 +13,8 @@ pub data Offer {
   training_ids: List<Int>,
   free_seats: Size,
 }
+
+pub Offer is Row
 
 // `booked` has the classes in which they already hold a place.
 pub data Person { site_id: Int, gaps: List<Standing>, booked: List<Offer> }

@@ -1,0 +1,119 @@
+// Proposes places for a team. They're saved and hold their seats, so that two managers can't both
+// be offered the last one.
+import json { Json }
+import time { Date }
+import server/db { Tx }
+import server/http
+import server/verbs { Verbs }
+import ./access { People, User }
+import ./api
+import ./classes
+import ./core/choices { Offer, Person, Window }
+import ./core/plans
+import ./courses
+import ./employees { Filter }
+import ./gaps { Horizon }
+import ./places { Place }
+import ./records { Record }
+
+// A repeat just plans again, so it needs no idempotency key.
+pub fn add_routes(edit router: http.Router<Text>) {
+  router.change("POST /proposals", propose, key: :ignored)
+}
+
+// `closes` has the ids of trainings.
+data Proposed is Json { employee_id: Int, class_id: Int, day: Date, closes: List<Int> }
+
+// With `no_seat`, each class that would do is full, or on a day when the employee has another.
+type Reason = no_class | no_seat
+data Unplaced is Json { employee_id: Int, training_id: Int, reason: Reason }
+
+data Plan is Json { by: Date, proposals: List<Proposed>, unplaced: List<Unplaced> }
+
+// Replaces the team's proposals. Confirmed places stay, and so do those in today's classes.
+fn propose(user: User, edit tx: Tx, horizon: Horizon, filter: Filter) -> Plan {
+  today = api.today()
+  window = Window { today, by: horizon.last_day(today) }
+  team = filter.applied_to(access.team(user))
+  places = access.places_to_edit(user)
+  tx.execute("""
+    delete from {places} where not is_confirmed and day > {today}
+      and employee_id in (select employee.id from {team.employees()})
+    """)
+
+  lacking = records.load_lacking(edit tx, team, window.by)
+  offers = load_offers(edit tx, today)
+  var people = with_bookings(edit tx, team, lacking, offers, today)
+
+  var proposals = List<Proposed>()
+  for proposal in plans.propose(people, offers, window) {
+    (record, offer) = (lacking[proposal.person], offers[proposal.offer])
+    people[proposal.person].booked.push(offer)
+    proposals.push(Proposed {
+      employee_id: record.employee.id,
+      class_id: offer.class_id,
+      day: offer.day,
+      closes: record.standings.filter(gap => offer.closes(gap)).map(gap => gap.training_id),
+    })
+  }
+
+  _ = tx.insert_all(places, proposals.map(each => {
+    Place {
+      class_id: each.class_id,
+      day: each.day,
+      employee_id: each.employee_id,
+      is_confirmed: false,
+    }
+  }))
+
+  Plan { by: window.by, proposals, unplaced: unplaced(lacking, people, offers, today) }
+}
+
+// These include today's classes, since a place in one may already be closing a gap.
+fn load_offers(edit tx: Tx, today: Date) -> List<Offer> {
+  tx.all<Offer>("""
+    select class.id as class_id, day, site_id, is_refresher, training_ids, free_seats
+    from {classes.on_or_after(today)} class join {courses.rows()} course on course.id = course_id
+    order by class.id
+    """)
+}
+
+// Returns the planner's view of each of `lacking`, in the same order.
+fn with_bookings(
+  edit tx: Tx,
+  team: People,
+  lacking: [Record],
+  offers: [Offer],
+  today: Date,
+) -> List<Person> {
+  by_class = Map.of(offers, offer => (offer.class_id, offer))
+  var booked = Map<Int, List<Offer>>()
+  for place in tx.all<Place>("select * from {team.places()} where day >= {today}") {
+    offer = by_class.get(place.class_id) else panic("a place has the day of its class")
+    booked.get_or_insert(place.employee_id, []).push(offer)
+  }
+
+  lacking.map(record => Person {
+    site_id: record.employee.site_id,
+    gaps: record.standings,
+    booked: booked.get(record.employee.id) else [],
+  })
+}
+
+// Lists the gaps that no place closes, whether it's confirmed or proposed.
+fn unplaced(lacking: [Record], people: [Person], offers: [Offer], today: Date) -> List<Unplaced> {
+  var found = List<Unplaced>()
+  for at, person in people {
+    for gap in person.gaps {
+      if person.booked.any(offer => offer.closes(gap)) { continue }
+      has_class = offers.any(offer => offer.is_open_to(person.site_id, today) and offer.closes(gap))
+      found.push(Unplaced {
+        employee_id: lacking[at].employee.id,
+        training_id: gap.training_id,
+        reason: if has_class { :no_seat } else { :no_class },
+      })
+    }
+  }
+
+  found
+}

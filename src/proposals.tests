@@ -1,0 +1,125 @@
+import keys { KeyChecks }
+import tasks
+import server/scenarios { Reply, TestClient, day, kill, start, wait }
+import ./scenes {
+  Company, add_course, admin, book, column, demand, fire, first_aid, hire, north, record_pass,
+  schedule, set_up_company, south, with_server,
+}
+
+with scenarios
+with Keys, KeyChecks = scenes.fake_keys()
+
+fn ask(client: TestClient) -> Reply { client.post("/proposals?by=2027-06-30", "") }
+
+// Puts a name in place of the id that each line begins with. Every test hires them in this order.
+fn named(lines: [Text]) -> List<Text> {
+  lines.map(line => ["Ann", "Bo", "Cy"][Int(line[0] - '1')] + line[1..])
+}
+
+fn proposed(plan: Reply) -> List<Text> {
+  named(column(plan, "proposals", ["employee_id", "day", "closes"]))
+}
+
+fn left_out(plan: Reply) -> List<Text> {
+  named(column(plan, "unplaced", ["employee_id", "training_id", "reason"]))
+}
+
+// Everyone needs first aid each year, and course 1 gives it.
+fn first_aid_company() -> Company {
+  company = set_up_company()
+  demand(first_aid, 12)
+  _ = add_course("First aid", [first_aid])
+  company
+}
+
+test "a plan favors the course that closes two gaps, and says what it couldn't close" {
+  with_server(() => {
+    company = first_aid_company()
+    demand(fire, 24)
+    _ = schedule(1, "2027-03-10", 1, north)
+    _ = schedule(add_course("Safety day", [first_aid, fire]), "2027-04-01", 1, north)
+    for (name, site) in [("Ann", north), ("Bo", north), ("Cy", south)] {
+      _ = hire(name, company.mia, site)
+    }
+
+    plan = ask(company.mia.client)
+    expect proposed(plan) == ["Ann 2027-04-01 [1,2]", "Bo 2027-03-10 [1]"]
+    expect left_out(plan) == ["Bo 2 no_seat", "Cy 1 no_class", "Cy 2 no_class"]
+    expect ask(company.mia.client).body == plan.body
+    expect column(admin().get("/places"), "items", ["employee_id", "is_confirmed"])
+      == ["2 false", "1 false"]
+  })
+}
+
+test "a proposal holds its seat against other teams, and a confirmed place against everyone" {
+  with_server(() => {
+    company = first_aid_company()
+    (ann, _) = (hire("Ann", company.mia), hire("Bo", company.max))
+    _ = record_pass(company.trainer, ann, 1, "2026-06-01")
+    class = schedule(1, "2027-03-10", 1)
+    expect proposed(ask(company.mia.client)) == ["Ann 2027-03-10 [1]"]
+    expect left_out(ask(company.max.client)) == ["Bo 1 no_seat"]
+
+    // Neither a filter that leaves Ann out, nor one that isn't the caller's to use, frees her seat.
+    _ = admin().post("/proposals?manager_id={company.max.id}", "")
+    _ = company.max.client.post("/proposals?manager_id={company.mia.id}", "")
+    expect column(admin().get("/places"), "items", ["employee_id"]) == ["{ann}"]
+
+    // Across the company, Bo is more urgent.
+    expect proposed(ask(admin())) == ["Bo 2027-03-10 [1]"]
+    _ = admin().delete("/classes/{class}/places/2")
+    expect book(company.mia.client, class, ann) == 204
+    plan = ask(admin())
+    expect proposed(plan).is_empty() and left_out(plan) == ["Bo 1 no_seat"]
+  })
+}
+
+test "a refresher is proposed before the lapse, and the full course if it's missed" {
+  with_server(() => {
+    company = first_aid_company()
+    _ = record_pass(company.trainer, hire("Ann", company.mia), 1, "2026-03-03")
+    _ = schedule(add_course("Refresher", [first_aid], true), "2027-03-02", 5)
+    _ = schedule(2, "2027-03-04", 5)
+    _ = schedule(1, "2027-03-20", 5)
+    expect proposed(ask(admin())) == ["Ann 2027-03-02 [1]"]
+
+    kill()
+    wait(day)
+    start([])
+    expect ask(admin()).body == `{"by":"2027-06-30","proposals":[],"unplaced":[]}`
+
+    kill()
+    wait(day)
+    start([])
+    expect proposed(ask(admin())) == ["Ann 2027-03-20 [1]"]
+  })
+}
+
+test "managers who ask at once share the seats" {
+  with_server(() => {
+    company = first_aid_company()
+    managers = [company.mia, company.max]
+    for manager in managers {
+      for name in ["Ann", "Bo"] { _ = hire(name, manager) }
+    }
+
+    _ = schedule(1, "2027-03-10", 3)
+    counts = tasks.map_index(2, at => ask(managers[at].client).int_at("proposals.size"))
+    expect counts.sorted() == [1, 2]
+    expect admin().get("/places").int_at("items.size") == 3
+  })
+}
+
+test "a plan that's interrupted is saved whole or not at all" {
+  set_time_limit(120s)
+  with_server(() => {
+    company = first_aid_company()
+    _ = (hire("Ann", company.mia), schedule(1, "2027-03-10", 2))
+    _ = ask(company.mia.client)
+    _ = hire("Bo", company.mia)
+    _ = simulate(only: [:lost_reply], () => ask(company.mia.client))
+    held = column(admin().get("/places"), "items", ["employee_id"])
+    expect held == ["1"] or held == ["1", "2"]
+    expect proposed(ask(company.mia.client)) == ["Ann 2027-03-10 [1]", "Bo 2027-03-10 [1]"]
+  })
+}
