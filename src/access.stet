@@ -168,3 +168,7 @@ pub SeatsTaken is Row
 pub fn seats_taken() -> sql.Rows<SeatsTaken> {
   "select class_id, count(*) as taken from {Places.rows()} group by class_id"
 }
+
+pub type PlanningTurn {}
+PlanningTurn is tables.Shared { name = "planning_turn" }
+pub fn planning_turn() -> Editable<PlanningTurn> { PlanningTurn.rows() }

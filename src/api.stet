@@ -24,3 +24,8 @@ pub fn today() -> Date { time.date(Clock.now()) }
 pub fn bad_field(field: Str, reason: error.Sentence) -> error.Error {
   error.with_field(error.bad_request(reason), field)
 }
+
+// The limits for the routes that may work through the whole company at once.
+pub const max_planning_time = 20s
+
+pub fn company_wide() -> http.Options { http.Options { cpu: max_planning_time, memory: 1 << 30 } }

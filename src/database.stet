@@ -118,5 +118,12 @@ pub Migrations is db.Schema {
       "capacity >= (select count(*) from place where class_id = class.id)",
       message: "The class would have more places than its capacity.",
     ),
+    db.step(
+      "create_planning_turn",
+      """
+        create table planning_turn (id integer primary key check (id = 1), count bigint not null);
+        insert into planning_turn values (1, 0)
+        """,
+    ),
   ]
 }

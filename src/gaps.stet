@@ -14,7 +14,7 @@ import ./records
 
 pub fn add_routes(edit router: http.Router<Text>) {
   router.query("GET /employees/:id/training", show_training)
-  router.query("GET /gaps", list_gaps)
+  router.with(api.company_wide(), group => group.query("GET /gaps", list_gaps))
 }
 
 // The last day that a question is about.

@@ -12,6 +12,7 @@ import server/db { Db, Tx }
 import server/http
 import ./access { Role }
 import ./accounts
+import ./api
 import ./catalog
 import ./classes
 import ./courses
@@ -55,6 +56,12 @@ pub fn main() {
   // Transactions behave as if they ran one at a time, across all copies of the server. So what a
   // handler has checked is still true when it commits.
   var opened = db.open_from_settings(db.all_serializable())
+
+  // A transaction sends nothing while its plan is being worked out.
+  opened.idle_transaction_timeout = api.max_planning_time
+
+  // A plan starts again for each one that's ahead of it, and the pools hold 16 for each server.
+  opened.max_attempts = 64
   opened.migrate<database.Migrations>()
 
   // Up to four cores serve requests. They share what's created above, and the database's

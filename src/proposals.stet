@@ -18,7 +18,7 @@ import ./records { Record }
 
 // A repeat just plans again, so it needs no idempotency key.
 pub fn add_routes(edit router: http.Router<Text>) {
-  router.change("POST /proposals", propose, key: :ignored)
+  router.with(api.company_wide(), group => group.change("POST /proposals", propose, key: :ignored))
 }
 
 // `closes` has the ids of trainings.
@@ -34,6 +34,11 @@ data Plan is Json { by: Date, proposals: List<Proposed>, unplaced: List<Unplaced
 fn propose(user: User, edit tx: Tx, horizon: Horizon, filter: Filter) -> Plan {
   today = api.today()
   window = Window { today, by: horizon.last_day(today) }
+
+  // Plans compete for the same seats, so of those that overlap only one can commit. This has the
+  // others wait and start again before they've done the work, and not after.
+  tx.must_change("update {access.planning_turn()} set count = count + 1")
+
   team = filter.applied_to(access.team(user))
   places = access.places_to_edit(user)
   tx.execute("""
@@ -102,11 +107,15 @@ fn with_bookings(
 
 // Lists the gaps that no place closes, whether it's confirmed or proposed.
 fn unplaced(lacking: [Record], people: [Person], offers: [Offer], today: Date) -> List<Unplaced> {
+  shortlists = choices.shortlists_of(offers)
   var found = List<Unplaced>()
   for at, person in people {
     for gap in person.gaps {
       if person.booked.any(offer => offer.closes(gap)) { continue }
-      has_class = offers.any(offer => offer.is_open_to(person.site_id, today) and offer.closes(gap))
+      has_class = shortlists.get(gap.training_id) is some(listed) and listed.any(position => {
+        offers[position].is_open_to(person.site_id, today) and offers[position].closes(gap)
+      })
+
       found.push(Unplaced {
         employee_id: lacking[at].employee.id,
         training_id: gap.training_id,

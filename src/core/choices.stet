@@ -82,8 +82,41 @@ fn Offer.rank(self, person: Person, gap: Standing, by: Date) -> (Int, Int, Date)
   (Int(@timing(gap, by)), -closed, @day)
 }
 
+// For each training's id, the positions of the offers that give it. With this, a gap isn't compared
+// with every class in the company.
+pub type Shortlists = Map<Int, List<Size>>
+
+pub fn shortlists_of(offers: [Offer]) -> Shortlists {
+  claim indexes(result, offers)
+
+  var shortlists = Shortlists()
+  for at, offer in offers {
+    invariant indexes(shortlists, offers[..at])
+
+    for training_id in offer.training_ids { shortlists.get_or_insert(training_id, []).push(at) }
+  }
+
+  shortlists
+}
+
+pub spec fn indexes(shortlists: Shortlists, offers: [Offer]) -> Bool {
+  (every _, listed in shortlists {
+    every at in listed { at < offers.size }
+  })
+    and every at in 0..offers.size {
+      every id in offers[at].training_ids { shortlists.get(id) is some(listed) and listed.has(at) }
+    }
+}
+
 // Returns the position of the best offer, and of the first if several are as good.
-pub fn best_offer(offers: [Offer], person: Person, gap: Standing, window: Window) -> Size? {
+pub fn best_offer(
+  offers: [Offer],
+  shortlists: Shortlists,
+  person: Person,
+  gap: Standing,
+  window: Window,
+) -> Size? {
+  proved require indexes(shortlists, offers)
   claim (result is none) == every offer in offers { not offer.suits(person, gap, window) }
   claim if result is some(at) { at < offers.size and offers[at].suits(person, gap, window) }
   claim if result is some(at) {
@@ -101,8 +134,26 @@ pub fn best_offer(offers: [Offer], person: Person, gap: Standing, window: Window
     }
   }
 
+  prove every offer in offers {
+    if offer.suits(person, gap, window) { offer.training_ids.has(gap.training_id) }
+  }
+
+  listed = try shortlists.get(gap.training_id)
   var best: Size? = none
-  for at, offer in offers {
+  for done, at in listed {
+    invariant if best is some(leader) {
+      leader < offers.size and offers[leader].suits(person, gap, window)
+    }
+
+    invariant every seen in listed[..done] {
+      if offers[seen].suits(person, gap, window) {
+        best is some(leader)
+          and offers[leader].rank(person, gap, window.by)
+            <= offers[seen].rank(person, gap, window.by)
+      }
+    }
+
+    offer = offers[at]
     if not offer.suits(person, gap, window) { continue }
     if best is some(leader)
         and offers[leader].rank(person, gap, window.by) <= offer.rank(person, gap, window.by) {

@@ -2,7 +2,7 @@ import ./samples { full, lapsing, missing, refresher, until, with_gaps }
 
 // Chooses for the person's first gap.
 fn choice(person: Person, offers: [Offer], by: Str = "2027-06-30") -> Size? {
-  best_offer(offers, person, person.gaps[0], until(by))
+  best_offer(offers, shortlists_of(offers), person, person.gaps[0], until(by))
 }
 
 test "a course that closes more gaps wins, and then the earlier class" {

@@ -43,6 +43,7 @@ pub fn propose(people: [Person], offers: [Offer], window: Window) -> List<Propos
     }
   }
 
+  shortlists = choices.shortlists_of(offers)
   var planned = copy people, left = copy offers, proposals = List<Proposal>()
   for turn in turns_by_urgency(people) {
     invariant left.size == offers.size and planned.size == people.size
@@ -62,7 +63,7 @@ pub fn propose(people: [Person], offers: [Offer], window: Window) -> List<Propos
     invariant every each in proposals { is_of_use(offers[each.offer], people[each.person], window) }
 
     person = planned[turn.person]
-    at = choices.best_offer(left, person, person.gaps[turn.gap], window) else continue
+    at = choices.best_offer(left, shortlists, person, person.gaps[turn.gap], window) else continue
     left[at].free_seats -= 1
     planned[turn.person].booked.push(offers[at])
     proposals.push(Proposal { person: turn.person, offer: at })
