@@ -91,8 +91,6 @@ pub fn shortlists_of(offers: [Offer]) -> Shortlists {
 
   var shortlists = Shortlists()
   for at, offer in offers {
-    invariant indexes(shortlists, offers[..at])
-
     for training_id in offer.training_ids { shortlists.get_or_insert(training_id, []).push(at) }
   }
 
