@@ -18,3 +18,25 @@
 5. Nobody is proposed a class that wouldn't close a gap of theirs, or two classes on one day.
 6. A manager sees and changes only their own team, and only trainers and administrators record
    passes.
+
+## Other rules
+- A pass on 1 March with a period of 12 months covers the end of next February, and lapses on
+  1 March. If that month is too short for the day, it lapses on the month's last day.
+- A late refresher is recorded, but ignored. It counts if a pass that bridges the break is recorded
+  later.
+- A pass can't be dated in the future, and a class or a `by` can't be in the past.
+- A place doesn't close a gap in the report. Only a recorded pass does.
+- A refresher is proposed only on the strength of recorded passes, never of another planned class.
+- A gap that has a place gets a second only if that one's timing is better, as when it prevents a
+  lapse that the first wouldn't. Only the next renewal is planned, however far off `by` is.
+- Today's classes aren't proposed, but places in them are kept and can still be booked.
+- Proposals stay as they are until someone asks again, even if a pass, a job or a site changes. One
+  that was given up may then come back.
+- A booking by hand may be at any site and in any course, whether or not it closes a gap.
+- A course can't be changed, and a class can't be moved. To change a requirement, add the new one
+  and delete the old.
+- An inactive employee keeps their passes, loses their places from today on, and is in no report of
+  gaps or plan.
+- A team is a manager's direct reports only.
+- `ADMIN_TOKEN` can only be revoked by changing the setting.
+- A name has at most 200 characters, a renewal period 1,200 months, and a class 100,000 seats.

@@ -1,4 +1,89 @@
 # Workplace Training Gaps
 
-An HTTP service on Postgres that works out each employee's required training, finds who is lacking,
-and proposes places in upcoming classes.
+An HTTP service on Postgres. It works out each employee's required training from their job, site
+and duties, reports who is lacking now or will be by a date, and proposes places in upcoming classes.
+
+## Running it
+`stet build` writes the program to tmp/main. It needs Postgres 14 or later, and creates its own
+tables. It listens on 127.0.0.1:8080 unless `HOST` and `PORT` say otherwise, and several copies can
+share one database. `ADMIN_TOKEN` signs in the first administrator.
+
+    export ADMIN_TOKEN=$(openssl rand -hex 16)
+    DATABASE_URL=postgres://user:password@localhost/training tmp/main
+
+To try it on a development database, run `kit/bin/with-database tmp/main` in place of the last line.
+Then, in a shell with the same `ADMIN_TOKEN`:
+
+    api() { path=$1; shift; curl -s "127.0.0.1:8080$path" -H "Authorization: Bearer $ADMIN_TOKEN" "$@"; echo; }
+    api /sites --json '{"name": "North"}'
+    api /jobs --json '{"name": "Driver"}'
+    api /trainings --json '{"name": "First aid"}'
+    api /requirements --json '{"training_id": 1, "job_id": 1, "renewal_months": 12}'
+    api /courses --json '{"name": "First aid at work", "is_refresher": false, "training_ids": [1]}'
+    api /employees --json '{"name": "Ann", "job_id": 1, "site_id": 1}'
+    api /passes --json '{"employee_id": 1, "course_id": 1, "day": "2025-06-01"}'
+    api /classes --json '{"course_id": 1, "site_id": 1, "day": "2035-01-15", "capacity": 8}'
+    api /gaps                        # Ann's first aid lapsed on 2026-06-01
+    api /proposals -X POST           # she's proposed class 1
+    api /classes/1/places/1 -X PUT   # which this confirms
+
+## The API
+Every route but `GET /healthz` takes a bearer token. An account is a `manager`, a `trainer` or an
+`admin`, and each role may do all that the one before it may. An account's *team* is the employees
+whose `manager_id` it is, and an admin's is everyone. A field marked `?` may be left out.
+
+| Route | Who | Fields, or what it does |
+|-|-|-|
+| `GET`, `POST /accounts` | admin | `name`, `role` |
+| `POST`, `DELETE /accounts/:id/token` | admin | Replaces or revokes the account's token |
+| `POST /sites`, `/jobs`, `/duties`, `/trainings` | admin | `name` |
+| `POST /requirements` | admin | `training_id`, `renewal_months` (null for never), `job_id?`, `site_id?`, `duty_id?`. It applies to whoever meets all the conditions that it has |
+| `POST /courses` | admin | `name`, `is_refresher`, `training_ids` |
+| `DELETE` any of those six, by `/:id` | admin | Refused while it's in use |
+| `GET` any of those six | anyone | Lists them |
+| `POST /employees`, `PATCH /employees/:id` | admin | `name`, `job_id`, `site_id`, `duty_ids?`, `manager_id?`, `is_active?` |
+| `GET /employees`, `/employees/:id`, `/employees/:id/passes` | team, trainer | |
+| `GET /employees/:id/training?by=` | team, trainer | All that they need, each `missing`, `lapsed`, `expiring` or `current` |
+| `POST /passes`, `DELETE /passes/:id` | trainer | `employee_id`, `course_id`, `day` |
+| `GET /classes` | anyone | Those from today on, with their `free_seats` |
+| `POST /classes` | trainer | `course_id`, `day`, `capacity`, `site_id?` (none is open to every site) |
+| `PATCH`, `DELETE /classes/:id` | trainer | Sets its `capacity`, or cancels it with its places |
+| `GET /gaps?by=` | team | Who is lacking now or will be by that day, most urgent first |
+| `POST /proposals?by=` | team | Replaces the team's proposals. Replies with them, and with the gaps left `unplaced`, for `no_class` or `no_seat` |
+| `GET /places` | team | Their places from today on |
+| `GET /classes/:id/places` | team, trainer | Who is in a class |
+| `PUT`, `DELETE /classes/:id/places/:employee_id` | team | Confirms a proposal or books a free seat, or gives the place up |
+
+`by` is a date, and is today if it's left out. `/employees`, `/gaps`, `/proposals` and `/places` also
+take `site_id` and `manager_id`. A list has `items`, and if there are more, a `next` to send as
+`?after=`. Adding something replies with its `id`, and is safe to retry with an `Idempotency-Key`.
+An error is `{"error": …}`. A duplicate, a full class, or an id in a body that names nothing is 409.
+
+## How places are chosen
+Gaps take turns: first those who were never qualified, then the earliest lapse, and among equals the
+person with more gaps. Each gets the best class that still has a seat:
+1. One before the lapse (best of all, one whose pass lasts through `by`), else one by `by`, else a
+   later one.
+2. Among those, the one that closes the most of that person's gaps.
+3. Among those, the earliest.
+
+This is greedy, so it may not close the greatest possible number of gaps. On four cores, a plan for
+20,000 employees with 600,000 passes and 2,000 classes took 3 s, and one for 50,000 took 9 s.
+
+## What's proved, and what's tested
+Proved, of the functions in src/core/:
+- A person's list has exactly the trainings that are demanded of them, each once, with the
+  strictest period.
+- A qualification runs for exactly that period from a real pass, which is a full course or the end
+  of an unbroken run of refreshers after one. No later pass is ignored, except a late refresher.
+- A plan gives no class more people than the free seats that it was told of, and nobody two classes
+  on one day. Each place is after today, is open to the person's site, and is in a training that was
+  given as their gap. A refresher is only proposed for a gap that hasn't lapsed by its day.
+
+Checked by the database at every commit: no class has more places than its capacity, and nobody has
+two on one day.
+
+Only tested: reading the rows that those functions are given, and writing their answers; the order of
+urgency and the ranking of classes; that no gap is left while a seat would close it; who may see and
+change what; and requests that race. test/large_company.py (which needs Python and psql) compares
+the built server's gaps with a plain model.
