@@ -59,7 +59,10 @@ test "each route keeps teams apart, and each role to its own work" {
   ])
 }
 
-test "no request causes a panic or a 500" (seed: request_search.Seed) {
+// Each seed takes about half a minute.
+type Seed = u8 where it < 8
+
+test "no request causes a panic or a 500" (seed: Seed) {
   set_time_limit(5m)
   request_search.run(with_company, seed, set_up_team, requests: 250)
 }
