@@ -55,6 +55,9 @@ pub fn qualification_from(passes: [Pass], renewal: Months?) -> Qualification? {
     }
   }
 
+  // It's from the latest of the passes that count.
+  claim is_latest(result, passes, renewal)
+
   var held: Qualification? = none
   in_order = passes.sorted_by(each => each.day)
   for at, pass in in_order {
@@ -63,6 +66,16 @@ pub fn qualification_from(passes: [Pass], renewal: Months?) -> Qualification? {
       every seen in in_order[..at] {
         if seen.day > latest.passed_on { seen.is_refresher and not latest.lasts_through(seen.day) }
       }
+    }
+
+    invariant if held is some(latest) {
+      latest == earned_on(latest.passed_on, renewal) and any seen in in_order[..at] {
+        seen.day == latest.passed_on and counts(seen, passes, renewal)
+      }
+    }
+
+    invariant every seen in in_order[..at] {
+      if counts(seen, passes, renewal) { held is some(latest) and seen.day <= latest.passed_on }
     }
 
     if pass.counts_after(held) { held = earned_on(pass.day, renewal) }
@@ -87,5 +100,39 @@ pub spec fn is_within(day: Date, start: Date, renewal: Months?) -> Bool {
 spec fn is_supported(day: Date, passes: [Pass], renewal: Months?) -> Bool {
   any other in passes {
     if other.day < day { is_within(day, other.day, renewal) } else { not other.is_refresher }
+  }
+}
+
+// The rule of SPEC.md: a refresher counts only in the period of an earlier pass that itself counts.
+pub spec fn counts(pass: Pass, passes: [Pass], renewal: Months?) -> Bool {
+  decreases pass.day.year * 372 + pass.day.month * 31 + pass.day.day
+
+  not pass.is_refresher or any earlier in passes {
+    earlier.day < pass.day
+      and is_within(pass.day, earlier.day, renewal)
+      and counts(earlier, passes, renewal)
+  }
+}
+
+// Whether some pass that counts hasn't run out by `day`.
+pub spec fn covers(passes: [Pass], day: Date, renewal: Months?) -> Bool {
+  any pass in passes {
+    counts(pass, passes, renewal) and is_within(day, pass.day, renewal)
+  }
+}
+
+// Whether `held` is what the latest pass that counts has earned, or is none if no pass counts.
+pub spec fn is_latest(held: Qualification?, passes: [Pass], renewal: Months?) -> Bool {
+  latest = held else return every pass in passes { not counts(pass, passes, renewal) }
+  is_real = any pass in passes {
+    pass.day == latest.passed_on and counts(pass, passes, renewal)
+  }
+
+  is_last = every pass in passes {
+    pass.day <= latest.passed_on or not counts(pass, passes, renewal)
+  }
+
+  is_real and is_last and every day: Date {
+    latest.lasts_through(day) == is_within(day, latest.passed_on, renewal)
   }
 }

@@ -26,6 +26,16 @@ pub fn standing_with(need: Need, credits: [Credit]) -> Standing {
     }
   }
 
+  // They're qualified on just the days that their passes cover, so a late refresher adds nothing,
+  // and no pass that counts is overlooked.
+  claim every day: Date {
+    result.is_lacking_on(day)
+      == not qualifications.covers(passes_in(need.training_id, credits), day, need.renewal_months)
+  }
+
+  // The dates that are shown are those of the latest pass that counts.
+  claim follows_from(result, credits)
+
   Need { training_id, renewal_months } = need
   passes = credits.filter(credit => credit.training_id == training_id).map(credit => credit.pass)
   Standing {
@@ -50,8 +60,22 @@ pub Status is Json
 
 pub fn Standing.status(self, today: Date, by: Date) -> Status {
   claim (result is :current) == not (@is_lacking_on(today) or @is_lacking_on(by))
+  claim (result is :missing) == (@held is none)
+  claim (result is :lapsed) == (@held?.lapses_on is some(day) and day <= today)
+  claim (result is :expiring) == (@held?.lapses_on is some(day) and today < day <= by)
 
   if @held is none { return :missing }
   if @is_lacking_on(today) { return :lapsed }
   if @is_lacking_on(by) { :expiring } else { :current }
+}
+
+// ## The claims' terms
+
+pub spec fn passes_in(training_id: Int, credits: [Credit]) -> [Pass] {
+  credits.filter(credit => credit.training_id == training_id).map(credit => credit.pass)
+}
+
+pub spec fn follows_from(standing: Standing, credits: [Credit]) -> Bool {
+  passes = passes_in(standing.training_id, credits)
+  qualifications.is_latest(standing.held, passes, standing.renewal_months)
 }

@@ -1,0 +1,20 @@
+import ./samples { date, lapsing, missing }
+
+fn credit(training_id: Int, day: Str, is_refresher: Bool = false) -> Credit {
+  Credit { training_id, pass: Pass { day: date(day), is_refresher } }
+}
+
+test "a pass in another training doesn't bridge a break" {
+  need = Need { training_id: 1, renewal_months: 12 }
+  broken: List<Credit> = [credit(1, "2025-06-01"), credit(1, "2026-12-01", true)]
+  expect standing_with(need, broken + [credit(2, "2026-05-01")]) == lapsing(1, "2026-06-01")
+  expect standing_with(need, broken + [credit(1, "2026-05-01")]) == lapsing(1, "2027-12-01")
+}
+
+test "the status changes on the day of the lapse" {
+  (today, by) = (date("2027-03-01"), date("2027-06-30"))
+  expect missing(1).status(today, by) == :missing
+  expect lapsing(1, "2027-03-01").status(today, by) == :lapsed
+  expect lapsing(1, each("2027-03-02", "2027-06-30")).status(today, by) == :expiring
+  expect lapsing(1, "2027-07-01").status(today, by) == :current
+}
