@@ -15,28 +15,31 @@ data CreditRow is Row { employee_id: Int, training_id: Int, day: Date, is_refres
 
 // The records are in order of id, and each one's standings in order of urgency.
 pub fn load(edit tx: Tx, people: People) -> List<Record> {
+  load_with(edit tx, people, standings.standings_of)
+}
+
+// Like `load`, for the active employees who are lacking on the day `by`, and with only their gaps.
+pub fn load_lacking(edit tx: Tx, people: People, by: Date) -> List<Record> {
+  var found = load_with(edit tx, people.where("is_active"), (profile, requirements, credits) => {
+    standings.gaps_of(profile, requirements, credits, by)
+  })
+
+  found.retain(record => not record.standings.is_empty())
+  found
+}
+
+fn load_with(
+  edit tx: Tx,
+  people: People,
+  assess: fn(Profile, [Requirement], [Credit]) -> List<Standing>,
+) -> List<Record> {
   requirements = tx.all<Requirement>("select * from {access.requirements()}")
   credits = load_credits(edit tx, people)
   tx.all<Employee>("select * from {employees.rows(people)} order by id").map(employee => {
     Employee { id, job_id, site_id, duty_ids, .. } = employee
     own = credits.get(id) else []
-    var found = needs.needs_of(Profile { job_id, site_id, duty_ids }, requirements)
-      .map(need => standings.standing_with(need, own))
-
-    found.sort_by(standing => (standing.urgency(), standing.training_id))
-    Record { employee, standings: found }
+    Record { employee, standings: assess(Profile { job_id, site_id, duty_ids }, requirements, own) }
   })
-}
-
-// Like `load`, for the active employees who are lacking on the day `by`, and with only their gaps.
-pub fn load_lacking(edit tx: Tx, people: People, by: Date) -> List<Record> {
-  var found = load(edit tx, people.where("is_active"))
-  for edit record in found {
-    record.standings.retain(standing => standing.is_lacking_on(by))
-  }
-
-  found.retain(record => not record.standings.is_empty())
-  found
 }
 
 // The keys are employees' ids.

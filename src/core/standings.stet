@@ -1,7 +1,7 @@
 // Where a person stands with each training that they need.
 import json { Json }
 import time { Date }
-import ./needs { Months, Need }
+import ./needs { Months, Need, Profile, Requirement }
 import ./qualifications { Pass, Qualification }
 
 // A pass in a course gives one of these for each training that the course satisfies.
@@ -28,10 +28,7 @@ pub fn standing_with(need: Need, credits: [Credit]) -> Standing {
 
   // They're qualified on just the days that their passes cover, so a late refresher adds nothing,
   // and no pass that counts is overlooked.
-  claim every day: Date {
-    result.is_lacking_on(day)
-      == not qualifications.covers(passes_in(need.training_id, credits), day, need.renewal_months)
-  }
+  claim every day: Date { result.is_lacking_on(day) == is_unmet(need, credits, day) }
 
   // The dates that are shown are those of the latest pass that counts.
   claim follows_from(result, credits)
@@ -55,6 +52,52 @@ pub fn Standing.urgency(self) -> Int {
   if held.lapses_on is some(day) { day.day_number() } else { Int.max_value() }
 }
 
+pub proof fn urgency_is_right(a: Standing, b: Standing) {
+  claim (a.urgency() < b.urgency()) == is_more_urgent(a, b)
+}
+
+// Where a person stands with each training that they need, most urgent first.
+pub fn standings_of(
+  profile: Profile,
+  requirements: [Requirement],
+  credits: [Credit],
+) -> List<Standing> {
+  claim if needs.needs_of(profile, requirements) returns needed {
+    is_permutation(result.map(each => need_of(each)), needed)
+  }
+
+  claim result.all_distinct(standing => standing.training_id)
+  claim every standing in result { follows_from(standing, credits) }
+  claim is_by_urgency(result)
+
+  var found = needs.needs_of(profile, requirements).map(need => standing_with(need, credits))
+  found.sort_by(standing => (standing.urgency(), standing.training_id))
+  found
+}
+
+// Like `standings_of`, with only those that they lack now or will by the day `by`.
+pub fn gaps_of(
+  profile: Profile,
+  requirements: [Requirement],
+  credits: [Credit],
+  by: Date,
+) -> List<Standing> {
+  // No gap is hidden, and none is made up.
+  claim if needs.needs_of(profile, requirements) returns needed {
+    every need: Need {
+      result.any(gap => need_of(gap) == need) == (needed.has(need) and is_unmet(need, credits, by))
+    }
+  }
+
+  claim result.all_distinct(gap => gap.training_id)
+  claim every gap in result { follows_from(gap, credits) }
+  claim is_by_urgency(result)
+
+  var found = standings_of(profile, requirements, credits)
+  found.retain(standing => standing.is_lacking_on(by))
+  found
+}
+
 pub type Status = missing | lapsed | expiring | current
 pub Status is Json
 
@@ -75,7 +118,29 @@ pub spec fn passes_in(training_id: Int, credits: [Credit]) -> [Pass] {
   credits.filter(credit => credit.training_id == training_id).map(credit => credit.pass)
 }
 
+pub spec fn is_unmet(need: Need, credits: [Credit], day: Date) -> Bool {
+  not qualifications.covers(passes_in(need.training_id, credits), day, need.renewal_months)
+}
+
 pub spec fn follows_from(standing: Standing, credits: [Credit]) -> Bool {
   passes = passes_in(standing.training_id, credits)
   qualifications.is_latest(standing.held, passes, standing.renewal_months)
+}
+
+pub spec fn need_of(standing: Standing) -> Need {
+  Need { training_id: standing.training_id, renewal_months: standing.renewal_months }
+}
+
+// Whether `a` was never qualified and `b` was, or else `a` lapses first.
+pub spec fn is_more_urgent(a: Standing, b: Standing) -> Bool {
+  theirs = b.held else return false
+  own = a.held else return true
+  day = own.lapses_on else return false
+  if theirs.lapses_on is some(other) { day < other } else { true }
+}
+
+spec fn is_by_urgency(standings: [Standing]) -> Bool {
+  every i in 0..standings.size {
+    every j in 0..i { not is_more_urgent(standings[i], standings[j]) }
+  }
 }
