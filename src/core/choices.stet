@@ -2,7 +2,7 @@
 import sql { Row }
 import time { Date }
 import ./qualifications { Pass }
-import ./standings { Standing }
+import ./standings { Credit, Standing, is_unmet }
 
 // A class that's on offer. One with no site is open to every site.
 pub data Offer {
@@ -35,11 +35,46 @@ pub fn Offer.closes(self, gap: Standing) -> Bool {
     result
   }
 
+  // So is a refresher that's in time, if its period runs past the lapse.
+  claim if gap.held?.lapses_on is some(lapse)
+      and @day < lapse
+      and @training_ids.has(gap.training_id) {
+    result == qualifications.is_within(lapse, @day, gap.renewal_months)
+  }
+
   if not @training_ids.has(gap.training_id) { return false }
   held = gap.held else return not @is_refresher
   lapses_on = held.lapses_on else return false
   Pass { day: @day, is_refresher: @is_refresher }.counts_after(held)
     and qualifications.earned_on(@day, gap.renewal_months).lasts_through(lapses_on)
+}
+
+// What `closes` means for the employee. It's true just when their pass in that class, once it's
+// recorded, would qualify them on some day that they'd otherwise be lacking.
+pub proof fn closing_puts_the_lapse_off(offer: Offer, gap: Standing, credits: [Credit]) {
+  require standings.follows_from(gap, credits)
+  require every credit in credits { credit.pass.day <= offer.day }  // None is in the future.
+
+  spec pass = Pass { day: offer.day, is_refresher: offer.is_refresher }
+  spec with_pass = credits + [Credit { training_id: gap.training_id, pass }]
+  spec need = standings.need_of(gap)
+  claim offer.closes(gap)
+    == (offer.training_ids.has(gap.training_id) and any day: Date {
+      day >= offer.day and is_unmet(need, credits, day) and not is_unmet(need, with_pass, day)
+    })
+
+  spec passes = standings.passes_in(gap.training_id, credits)
+  prove standings.passes_in(gap.training_id, with_pass) == passes + [pass]
+  qualifications.one_more_pass(passes, gap.held, pass, gap.renewal_months)
+  spec first = if gap.held?.lapses_on is some(lapse) and lapse > offer.day {
+    lapse
+  } else {
+    offer.day
+  }
+
+  prove if offer.closes(gap) {
+    is_unmet(need, credits, first) and not is_unmet(need, with_pass, first)
+  }
 }
 
 pub fn Offer.is_open_to(self, site_id: Int, today: Date) -> Bool {

@@ -136,3 +136,41 @@ pub spec fn is_latest(held: Qualification?, passes: [Pass], renewal: Months?) ->
     latest.lasts_through(day) == is_within(day, latest.passed_on, renewal)
   }
 }
+
+// ## Lemmas
+
+// What the newest pass adds to the days that are covered.
+pub proof fn one_more_pass(passes: [Pass], held: Qualification?, new: Pass, renewal: Months?) {
+  require is_latest(held, passes, renewal)
+  require every pass in passes { pass.day <= new.day }
+
+  claim every day: Date {
+    covers(passes, day, renewal) == (held is some(own) and own.lasts_through(day))
+  }
+
+  claim every day: Date {
+    covers(passes + [new], day, renewal)
+      == (covers(passes, day, renewal)
+        or (new.counts_after(held) and is_within(day, new.day, renewal)))
+  }
+
+  prove every pass in passes + [new] {
+    counts(pass, passes + [new], renewal) == counts(pass, passes, renewal)
+  } by {
+    later_pass_changes_nothing(pass, passes, new, renewal)
+  }
+}
+
+proof fn later_pass_changes_nothing(pass: Pass, passes: [Pass], new: Pass, renewal: Months?) {
+  require pass.day <= new.day
+  claim counts(pass, passes + [new], renewal) == counts(pass, passes, renewal)
+  decreases pass.day.year * 372 + pass.day.month * 31 + pass.day.day
+
+  prove every earlier in passes {
+    if earlier.day < pass.day {
+      counts(earlier, passes + [new], renewal) == counts(earlier, passes, renewal)
+    }
+  } by {
+    later_pass_changes_nothing(earlier, passes, new, renewal)
+  }
+}
