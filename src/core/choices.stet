@@ -86,6 +86,8 @@ pub fn Offer.is_open_to(self, site_id: Int, today: Date) -> Bool {
 type Timing = lasting | before_lapse | by_the_date | later
 
 fn Offer.timing(self, gap: Standing, by: Date) -> Timing {
+  claim Int(result) == lateness(self, gap, by)
+
   if gap.is_lacking_on(@day) {
     return if @day <= by { :by_the_date } else { :later }
   }
@@ -99,12 +101,16 @@ fn Offer.timing(self, gap: Standing, by: Date) -> Timing {
 
 // Whether the class closes the gap with better timing than any that's already booked.
 fn Offer.helps(self, gap: Standing, booked: [Offer], by: Date) -> Bool {
+  claim result == adds_to(self, gap, booked, by)
+
   @closes(gap) and booked.all(other => {
     not other.closes(gap) or Int(@timing(gap, by)) < Int(other.timing(gap, by))
   })
 }
 
 pub fn Offer.suits(self, person: Person, gap: Standing, window: Window) -> Bool {
+  claim result == (@free_seats > 0 and is_wanted(self, person, gap, person.booked, window))
+
   @free_seats > 0
     and @is_open_to(person.site_id, window.today)
     and @helps(gap, person.booked, window.by)
@@ -113,6 +119,9 @@ pub fn Offer.suits(self, person: Person, gap: Standing, window: Window) -> Bool 
 
 // The lowest is best: by its timing, then by how many gaps it closes, and then the earliest.
 fn Offer.rank(self, person: Person, gap: Standing, by: Date) -> (Int, Int, Date) {
+  claim result.0 == lateness(self, gap, by) and result.2 == @day
+  claim result.1 == -gaps_helped(self, person, person.booked, by)
+
   closed = person.gaps.count(each => @helps(each, person.booked, by))
   (Int(@timing(gap, by)), -closed, @day)
 }
@@ -160,6 +169,13 @@ pub fn best_offer(
     }
   }
 
+  // The same again, in terms that don't rest on `suits` or `rank`.
+  claim every offer in offers {
+    if offer.free_seats > 0 and is_wanted(offer, person, gap, person.booked, window) {
+      result is some(at) and is_as_good(offers[at], offer, person, gap, person.booked, window.by)
+    }
+  }
+
   // Nobody is left to lapse when there's a class that would prevent it.
   claim if result is some(at) and gap.is_lacking_on(offers[at].day) {
     every offer in offers {
@@ -197,4 +213,56 @@ pub fn best_offer(
   }
 
   best
+}
+
+// ## The claims' terms
+// These take `booked` apart from the person, so that a claim can add places to it.
+
+// The lower, the better a class's day is for the gap.
+pub spec fn lateness(offer: Offer, gap: Standing, by: Date) -> Int {
+  is_in_time = not gap.is_lacking_on(offer.day)
+  if is_in_time and qualifications.is_within(by, offer.day, gap.renewal_months) { return 0 }
+  if is_in_time { return 1 }
+  if offer.day <= by { 2 } else { 3 }
+}
+
+// Whether the class closes the gap, and none of `booked` does that as well.
+pub spec fn adds_to(offer: Offer, gap: Standing, booked: [Offer], by: Date) -> Bool {
+  offer.closes(gap) and every other in booked {
+    if other.closes(gap) { lateness(offer, gap, by) < lateness(other, gap, by) }
+  }
+}
+
+// Whether the person could go to the class if it had a seat, and it would do the gap some good.
+pub spec fn is_wanted(
+  offer: Offer,
+  person: Person,
+  gap: Standing,
+  booked: [Offer],
+  window: Window,
+) -> Bool {
+  offer.day > window.today
+    and (offer.site_id is none or offer.site_id == person.site_id)
+    and adds_to(offer, gap, booked, window.by)
+    and every other in booked { other.day != offer.day }
+}
+
+pub spec fn gaps_helped(offer: Offer, person: Person, booked: [Offer], by: Date) -> Int {
+  person.gaps.count(gap => adds_to(offer, gap, booked, by))
+}
+
+// Timing decides, then the number of gaps that each class closes, and then which comes first.
+pub spec fn is_as_good(
+  a: Offer,
+  b: Offer,
+  person: Person,
+  gap: Standing,
+  booked: [Offer],
+  by: Date,
+) -> Bool {
+  later_by = lateness(a, gap, by) - lateness(b, gap, by)
+  extra_gaps = gaps_helped(a, person, booked, by) - gaps_helped(b, person, booked, by)
+  if later_by != 0 { return later_by < 0 }
+  if extra_gaps != 0 { return extra_gaps > 0 }
+  a.day <= b.day
 }
