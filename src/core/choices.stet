@@ -109,7 +109,7 @@ fn Offer.helps(self, gap: Standing, booked: [Offer], by: Date) -> Bool {
 }
 
 pub fn Offer.suits(self, person: Person, gap: Standing, window: Window) -> Bool {
-  claim result == (@free_seats > 0 and is_wanted(self, person, gap, person.booked, window))
+  claim result == can_take(self, person, gap, window)
 
   @free_seats > 0
     and @is_open_to(person.site_id, window.today)
@@ -170,11 +170,7 @@ pub fn best_offer(
   }
 
   // The same again, in terms that don't rest on `suits` or `rank`.
-  claim every offer in offers {
-    if offer.free_seats > 0 and is_wanted(offer, person, gap, person.booked, window) {
-      result is some(at) and is_as_good(offers[at], offer, person, gap, person.booked, window.by)
-    }
-  }
+  claim is_choice(result, offers, person, gap, window)
 
   // Nobody is left to lapse when there's a class that would prevent it.
   claim if result is some(at) and gap.is_lacking_on(offers[at].day) {
@@ -265,4 +261,24 @@ pub spec fn is_as_good(
   if later_by != 0 { return later_by < 0 }
   if extra_gaps != 0 { return extra_gaps > 0 }
   a.day <= b.day
+}
+
+// Whether `choice` is the best of the wanted classes that have a seat, or is none if none has.
+pub spec fn is_choice(
+  choice: Size?,
+  offers: [Offer],
+  person: Person,
+  gap: Standing,
+  window: Window,
+) -> Bool {
+  at = choice else return every offer in offers { not can_take(offer, person, gap, window) }
+  at < offers.size and can_take(offers[at], person, gap, window) and every offer in offers {
+    if can_take(offer, person, gap, window) {
+      is_as_good(offers[at], offer, person, gap, person.booked, window.by)
+    }
+  }
+}
+
+spec fn can_take(offer: Offer, person: Person, gap: Standing, window: Window) -> Bool {
+  offer.free_seats > 0 and is_wanted(offer, person, gap, person.booked, window)
 }

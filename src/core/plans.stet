@@ -1,9 +1,11 @@
 // Shares out the free seats, to the most urgent gaps first.
 import time { Date }
 import ./choices { Offer, Person, Window }
+import ./standings
 
-// These are positions in the lists that were passed to `propose`.
-pub data Proposal { person: Size, offer: Size }
+// These are positions in the lists that were passed to `propose`. `gap` is the one that the class
+// was chosen for, though it may close others too.
+pub data Proposal { person: Size, gap: Size, offer: Size }
 
 data Turn { person: Size, gap: Size }
 
@@ -13,9 +15,33 @@ fn turns_by_urgency(people: [Person]) -> List<Turn> {
     turn.person < people.size and turn.gap < people[turn.person].gaps.size
   }
 
+  // Every gap has a turn, and none comes after one that it's ahead of.
+  claim every turn: Turn { result.has(turn) == is_turn(turn, people) }
+  claim every i in 0..result.size {
+    every j in 0..i { not is_ahead(result[i], result[j], people) }
+  }
+
   var turns = List<Turn>()
   for at, person in people {
-    for gap in 0..person.gaps.size { turns.push(Turn { person: at, gap }) }
+    invariant every turn in turns { is_turn(turn, people) }
+    invariant every who in 0..at {
+      every gap in 0..people[who].gaps.size { turns.has(Turn { person: who, gap }) }
+    }
+
+    for gap in 0..person.gaps.size {
+      invariant every turn in turns { is_turn(turn, people) }
+      invariant every who in 0..at {
+        every each in 0..people[who].gaps.size { turns.has(Turn { person: who, gap: each }) }
+      }
+
+      invariant every each in 0..gap { turns.has(Turn { person: at, gap: each }) }
+
+      turns.push(Turn { person: at, gap })
+    }
+  }
+
+  prove every turn: Turn {
+    if is_turn(turn, people) { turns.has(Turn { person: turn.person, gap: turn.gap }) }
   }
 
   turns.sorted_by(turn => {
@@ -43,9 +69,19 @@ pub fn propose(people: [Person], offers: [Offer], window: Window) -> List<Propos
     }
   }
 
+  spec given = Given { people, offers, window }
+
+  // No gap is left while a free seat would close it, or would close it with better timing.
+  claim every turn: Turn { given.is_settled(turn, result) }
+
+  // Nobody gets a place while a gap that's ahead of theirs could still get one, and each place is
+  // the best that was left for its gap.
+  claim every k in 0..result.size { given.is_fair(result[k], result[..k]) }
+
   shortlists = choices.shortlists_of(offers)
   var planned = copy people, left = copy offers, proposals = List<Proposal>()
-  for turn in turns_by_urgency(people) {
+  turns = turns_by_urgency(people)
+  for done, turn in turns {
     invariant left.size == offers.size and planned.size == people.size
     invariant every each in proposals { each.person < people.size and each.offer < offers.size }
     invariant every i in 0..offers.size {
@@ -61,12 +97,33 @@ pub fn propose(people: [Person], offers: [Offer], window: Window) -> List<Propos
 
     invariant every each in proposals { is_busy(planned[each.person], offers[each.offer].day) }
     invariant every each in proposals { is_of_use(offers[each.offer], people[each.person], window) }
+    invariant every i in 0..people.size { planned[i].booked == given.places_of(i, proposals) }
+    invariant every past in turns[..done] { given.is_settled(past, proposals) }
+    invariant every k in 0..proposals.size { given.is_fair(proposals[k], proposals[..k]) }
 
     person = planned[turn.person]
-    at = choices.best_offer(left, shortlists, person, person.gaps[turn.gap], window) else continue
+    best = choices.best_offer(left, shortlists, person, person.gaps[turn.gap], window)
+    proof view_agrees(given, turn, proposals, left, person, best)
+    at = best else continue
+    next = Proposal { person: turn.person, gap: turn.gap, offer: at }
+    proof best_settles(given, turn, proposals, next)
+    prove every past in turns[..done] { given.is_settled(past, proposals + [next]) } by {
+      stays_settled(given, past, proposals, next)
+    }
+
+    prove every other: Turn {
+      if is_ahead(other, turn, people) { turns[..done].has(other) }
+    }
+
+    prove given.is_fair(next, proposals)
+
     left[at].free_seats -= 1
     planned[turn.person].booked.push(offers[at])
-    proposals.push(Proposal { person: turn.person, offer: at })
+    proposals.push(next)
+  }
+
+  prove every turn: Turn {
+    if not is_turn(turn, people) { given.is_settled(turn, proposals) }
   }
 
   proposals
@@ -83,4 +140,141 @@ spec fn is_of_use(offer: Offer, person: Person, window: Window) -> Bool {
     and (offer.site_id is none or offer.site_id == person.site_id)
     and not is_busy(person, offer.day)
     and any gap in person.gaps { offer.closes(gap) }
+}
+
+spec fn is_turn(turn: Turn, people: [Person]) -> Bool {
+  turn.person < people.size and turn.gap < people[turn.person].gaps.size
+}
+
+// Whether `a` is the more urgent gap, or is as urgent and its person has more gaps.
+spec fn is_ahead(a: Turn, b: Turn, people: [Person]) -> Bool {
+  if not (is_turn(a, people) and is_turn(b, people)) { return false }
+  (own, theirs) = (people[a.person].gaps, people[b.person].gaps)
+  if standings.is_more_urgent(own[a.gap], theirs[b.gap]) { return true }
+  not standings.is_more_urgent(theirs[b.gap], own[a.gap]) and own.size > theirs.size
+}
+
+// What `propose` was given. Its methods ask about a plan, or about the first part of one.
+spec data Given { people: [Person], offers: [Offer], window: Window }
+
+// The classes that this person had already, and then those that are proposed for them.
+spec fn Given.places_of(self, who: Int, plan: [Proposal]) -> [Offer] {
+  person = @people.get(who) else return []
+  person.booked + plan.flat_map(each => {
+    if each.person == who and each.offer < @offers.size { [@offers[each.offer]] } else { [] }
+  })
+}
+
+// Whether the class still has a seat, and would help the gap.
+spec fn Given.is_available(self, at: Int, turn: Turn, plan: [Proposal]) -> Bool {
+  offer = @offers.get(at) else return false
+  if not is_turn(turn, @people) { return false }
+  person = @people[turn.person]
+  plan.count(each => each.offer == at) < offer.free_seats
+    and choices.is_wanted(
+      offer,
+      person,
+      person.gaps[turn.gap],
+      @places_of(turn.person, plan),
+      @window,
+    )
+}
+
+spec fn Given.is_settled(self, turn: Turn, plan: [Proposal]) -> Bool {
+  opaque
+  every at in 0..@offers.size { not @is_available(at, turn, plan) }
+}
+
+spec fn Given.is_best(self, at: Int, turn: Turn, plan: [Proposal]) -> Bool {
+  opaque
+  if not @is_available(at, turn, plan) { return false }
+  (person, places) = (@people[turn.person], @places_of(turn.person, plan))
+  every other in 0..@offers.size {
+    if @is_available(other, turn, plan) {
+      choices.is_as_good(
+        @offers[at],
+        @offers[other],
+        person,
+        person.gaps[turn.gap],
+        places,
+        @window.by,
+      )
+    }
+  }
+}
+
+spec fn Given.is_fair(self, next: Proposal, earlier: [Proposal]) -> Bool {
+  opaque
+  turn = Turn { person: next.person, gap: next.gap }
+  @is_best(next.offer, turn, earlier) and every other: Turn {
+    if is_ahead(other, turn, @people) { @is_settled(other, earlier) }
+  }
+}
+
+// ## Lemmas
+
+// A later proposal only takes a seat and a day away.
+proof fn stays_settled(given: Given, turn: Turn, plan: [Proposal], next: Proposal) {
+  require given.is_settled(turn, plan)
+  claim given.is_settled(turn, plan + [next])
+
+  prove every other in given.places_of(turn.person, plan) {
+    given.places_of(turn.person, plan + [next]).has(other)
+  }
+
+  prove every at in 0..given.offers.size {
+    if given.is_available(at, turn, plan + [next]) { given.is_available(at, turn, plan) }
+  }
+}
+
+// No class that's left has better timing than the best one.
+proof fn best_settles(given: Given, turn: Turn, plan: [Proposal], next: Proposal) {
+  require next.person == turn.person and given.is_best(next.offer, turn, plan)
+  claim given.is_settled(turn, plan + [next])
+
+  prove given.is_available(next.offer, turn, plan)
+  prove given.places_of(turn.person, plan + [next])
+    == given.places_of(turn.person, plan) + [given.offers[next.offer]]
+  prove every at in 0..given.offers.size {
+    if given.is_available(at, turn, plan + [next]) { given.is_available(at, turn, plan) }
+  }
+}
+
+// `left` and `person` are the loop's own view of the plan so far.
+proof fn view_agrees(
+  given: Given,
+  turn: Turn,
+  plan: [Proposal],
+  left: [Offer],
+  person: Person,
+  best: Size?,
+) {
+  require is_turn(turn, given.people) and left.size == given.offers.size
+  require person.site_id == given.people[turn.person].site_id
+  require person.gaps == given.people[turn.person].gaps
+  require person.booked == given.places_of(turn.person, plan)
+  require every i in 0..left.size {
+    left[i] == Offer { ..given.offers[i], free_seats: left[i].free_seats }
+      and left[i].free_seats + plan.count(each => each.offer == i) == given.offers[i].free_seats
+  }
+
+  require choices.is_choice(best, left, person, person.gaps[turn.gap], given.window)
+
+  claim if best is some(at) { given.is_best(at, turn, plan) } else { given.is_settled(turn, plan) }
+
+  spec gap = person.gaps[turn.gap]
+  prove every i in 0..left.size {
+    given.is_available(i, turn, plan)
+      == (left[i].free_seats > 0
+        and choices.is_wanted(left[i], person, gap, person.booked, given.window))
+  }
+
+  prove every i in 0..left.size {
+    choices.gaps_helped(left[i], person, person.booked, given.window.by) == choices.gaps_helped(
+      given.offers[i],
+      given.people[turn.person],
+      person.booked,
+      given.window.by,
+    )
+  }
 }
