@@ -1,6 +1,5 @@
 // Proposes places for a team. They're saved and hold their seats, so that two managers can't both
 // be offered the last one.
-import json { Json }
 import time { Date }
 import server/db { Tx }
 import server/http
@@ -9,7 +8,7 @@ import ./access { People, User }
 import ./api
 import ./classes
 import ./core/choices { Offer, Person, Window }
-import ./core/plans
+import ./core/outcomes { Plan }
 import ./courses
 import ./employees { Filter }
 import ./gaps { Horizon }
@@ -20,15 +19,6 @@ import ./records { Record }
 pub fn add_routes(edit router: http.Router<Text>) {
   router.with(api.company_wide(), group => group.change("POST /proposals", propose, key: :ignored))
 }
-
-// `closes` has the ids of trainings.
-data Proposed is Json { employee_id: Int, class_id: Int, day: Date, closes: List<Int> }
-
-// With `no_seat`, each class that would do is full, or on a day when the employee has another.
-type Reason = no_class | no_seat
-data Unplaced is Json { employee_id: Int, training_id: Int, reason: Reason }
-
-data Plan is Json { by: Date, proposals: List<Proposed>, unplaced: List<Unplaced> }
 
 // Replaces the team's proposals. Confirmed places stay, and so do those in today's classes.
 fn propose(user: User, edit tx: Tx, horizon: Horizon, filter: Filter) -> Plan {
@@ -48,21 +38,8 @@ fn propose(user: User, edit tx: Tx, horizon: Horizon, filter: Filter) -> Plan {
 
   lacking = records.load_lacking(edit tx, team, window.by)
   offers = load_offers(edit tx, today)
-  var people = with_bookings(edit tx, team, lacking, offers, today)
-
-  var proposals = List<Proposed>()
-  for proposal in plans.propose(people, offers, window) {
-    (record, offer) = (lacking[proposal.person], offers[proposal.offer])
-    people[proposal.person].booked.push(offer)
-    proposals.push(Proposed {
-      employee_id: record.employee.id,
-      class_id: offer.class_id,
-      day: offer.day,
-      closes: record.standings.filter(gap => offer.closes(gap)).map(gap => gap.training_id),
-    })
-  }
-
-  _ = tx.insert_all(places, proposals.map(each => {
+  plan = outcomes.plan_for(with_bookings(edit tx, team, lacking, offers, today), offers, window)
+  _ = tx.insert_all(places, plan.proposals.map(each => {
     Place {
       class_id: each.class_id,
       day: each.day,
@@ -71,7 +48,7 @@ fn propose(user: User, edit tx: Tx, horizon: Horizon, filter: Filter) -> Plan {
     }
   }))
 
-  Plan { by: window.by, proposals, unplaced: unplaced(lacking, people, offers, today) }
+  plan
 }
 
 // These include today's classes, since a place in one may already be closing a gap.
@@ -83,7 +60,7 @@ fn load_offers(edit tx: Tx, today: Date) -> List<Offer> {
     """)
 }
 
-// Returns the planner's view of each of `lacking`, in the same order.
+// Returns the planner's view of each of `lacking`.
 fn with_bookings(
   edit tx: Tx,
   team: People,
@@ -99,30 +76,9 @@ fn with_bookings(
   }
 
   lacking.map(record => Person {
+    employee_id: record.employee.id,
     site_id: record.employee.site_id,
     gaps: record.standings,
     booked: booked.get(record.employee.id) else [],
   })
-}
-
-// Lists the gaps that no place closes, whether it's confirmed or proposed.
-fn unplaced(lacking: [Record], people: [Person], offers: [Offer], today: Date) -> List<Unplaced> {
-  shortlists = choices.shortlists_of(offers)
-  var found = List<Unplaced>()
-  for at, person in people {
-    for gap in person.gaps {
-      if person.booked.any(offer => offer.closes(gap)) { continue }
-      has_class = shortlists.get(gap.training_id) is some(listed) and listed.any(position => {
-        offers[position].is_open_to(person.site_id, today) and offers[position].closes(gap)
-      })
-
-      found.push(Unplaced {
-        employee_id: lacking[at].employee.id,
-        training_id: gap.training_id,
-        reason: if has_class { :no_seat } else { :no_class },
-      })
-    }
-  }
-
-  found
 }

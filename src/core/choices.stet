@@ -17,7 +17,7 @@ pub data Offer {
 pub Offer is Row
 
 // `booked` has the classes in which they already hold a place.
-pub data Person { site_id: Int, gaps: List<Standing>, booked: List<Offer> }
+pub data Person { employee_id: Int, site_id: Int, gaps: List<Standing>, booked: List<Offer> }
 
 // A plan has classes after `today`, for the gaps that will be open by the day `by`.
 pub data Window { today: Date, by: Date }

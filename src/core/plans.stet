@@ -7,7 +7,7 @@ import ./standings
 // was chosen for, though it may close others too.
 pub data Proposal { person: Size, gap: Size, offer: Size }
 
-data Turn { person: Size, gap: Size }
+pub data Turn { person: Size, gap: Size }
 
 // Of two who are as urgent, the one with more gaps goes first, since a seat may close several.
 fn turns_by_urgency(people: [Person]) -> List<Turn> {
@@ -155,10 +155,10 @@ spec fn is_ahead(a: Turn, b: Turn, people: [Person]) -> Bool {
 }
 
 // What `propose` was given. Its methods ask about a plan, or about the first part of one.
-spec data Given { people: [Person], offers: [Offer], window: Window }
+pub spec data Given { people: [Person], offers: [Offer], window: Window }
 
 // The classes that this person had already, and then those that are proposed for them.
-spec fn Given.places_of(self, who: Int, plan: [Proposal]) -> [Offer] {
+pub spec fn Given.places_of(self, who: Int, plan: [Proposal]) -> [Offer] {
   person = @people.get(who) else return []
   person.booked + plan.flat_map(each => {
     if each.person == who and each.offer < @offers.size { [@offers[each.offer]] } else { [] }
@@ -166,7 +166,7 @@ spec fn Given.places_of(self, who: Int, plan: [Proposal]) -> [Offer] {
 }
 
 // Whether the class still has a seat, and would help the gap.
-spec fn Given.is_available(self, at: Int, turn: Turn, plan: [Proposal]) -> Bool {
+pub spec fn Given.is_available(self, at: Int, turn: Turn, plan: [Proposal]) -> Bool {
   offer = @offers.get(at) else return false
   if not is_turn(turn, @people) { return false }
   person = @people[turn.person]
@@ -180,7 +180,7 @@ spec fn Given.is_available(self, at: Int, turn: Turn, plan: [Proposal]) -> Bool 
     )
 }
 
-spec fn Given.is_settled(self, turn: Turn, plan: [Proposal]) -> Bool {
+pub spec fn Given.is_settled(self, turn: Turn, plan: [Proposal]) -> Bool {
   opaque
   every at in 0..@offers.size { not @is_available(at, turn, plan) }
 }

@@ -36,4 +36,6 @@ pub fn refresher(day: Str, take training_ids: List<Int>) -> Offer {
   Offer { ..full(day, training_ids), is_refresher: true }
 }
 
-pub fn with_gaps(take gaps: List<Standing>) -> Person { Person { site_id: 1, gaps, booked: [] } }
+pub fn with_gaps(take gaps: List<Standing>) -> Person {
+  Person { employee_id: 0, site_id: 1, gaps, booked: [] }
+}
