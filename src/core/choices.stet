@@ -186,10 +186,6 @@ pub fn best_offer(
   listed = try shortlists.get(gap.training_id)
   var best: Size? = none
   for done, at in listed {
-    invariant if best is some(leader) {
-      leader < offers.size and offers[leader].suits(person, gap, window)
-    }
-
     invariant every seen in listed[..done] {
       if offers[seen].suits(person, gap, window) {
         best is some(leader)

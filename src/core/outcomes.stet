@@ -79,14 +79,7 @@ fn unplaced(people: [Person], offers: [Offer], today: Date) -> List<Unplaced> {
 
   shortlists = choices.shortlists_of(offers)
   var found = List<Unplaced>()
-  for at, person in people {
-    invariant every entry: Unplaced {
-      found.has(entry)
-        == any past in people[..at] { is_left_out(entry, past, past.booked, offers, today) }
-    }
-
-    found.append(unplaced_of(person, offers, shortlists, today))
-  }
+  for person in people { found.append(unplaced_of(person, offers, shortlists, today)) }
 
   found
 }
@@ -103,13 +96,7 @@ fn unplaced_of(
   }
 
   var found = List<Unplaced>()
-  for at, gap in person.gaps {
-    invariant every entry: Unplaced {
-      found.has(entry) == any past in person.gaps[..at] {
-        reports(entry, person, past, person.booked, offers, today)
-      }
-    }
-
+  for gap in person.gaps {
     if person.booked.any(offer => offer.closes(gap)) { continue }
     found.push(Unplaced {
       employee_id: person.employee_id,

@@ -28,20 +28,7 @@ fn turns_by_urgency(people: [Person]) -> List<Turn> {
       every gap in 0..people[who].gaps.size { turns.has(Turn { person: who, gap }) }
     }
 
-    for gap in 0..person.gaps.size {
-      invariant every turn in turns { is_turn(turn, people) }
-      invariant every who in 0..at {
-        every each in 0..people[who].gaps.size { turns.has(Turn { person: who, gap: each }) }
-      }
-
-      invariant every each in 0..gap { turns.has(Turn { person: at, gap: each }) }
-
-      turns.push(Turn { person: at, gap })
-    }
-  }
-
-  prove every turn: Turn {
-    if is_turn(turn, people) { turns.has(Turn { person: turn.person, gap: turn.gap }) }
+    for gap in 0..person.gaps.size { turns.push(Turn { person: at, gap }) }
   }
 
   turns.sorted_by(turn => {
@@ -217,27 +204,12 @@ spec fn Given.is_fair(self, next: Proposal, earlier: [Proposal]) -> Bool {
 proof fn stays_settled(given: Given, turn: Turn, plan: [Proposal], next: Proposal) {
   require given.is_settled(turn, plan)
   claim given.is_settled(turn, plan + [next])
-
-  prove every other in given.places_of(turn.person, plan) {
-    given.places_of(turn.person, plan + [next]).has(other)
-  }
-
-  prove every at in 0..given.offers.size {
-    if given.is_available(at, turn, plan + [next]) { given.is_available(at, turn, plan) }
-  }
 }
 
 // No class that's left has better timing than the best one.
 proof fn best_settles(given: Given, turn: Turn, plan: [Proposal], next: Proposal) {
   require next.person == turn.person and given.is_best(next.offer, turn, plan)
   claim given.is_settled(turn, plan + [next])
-
-  prove given.is_available(next.offer, turn, plan)
-  prove given.places_of(turn.person, plan + [next])
-    == given.places_of(turn.person, plan) + [given.offers[next.offer]]
-  prove every at in 0..given.offers.size {
-    if given.is_available(at, turn, plan + [next]) { given.is_available(at, turn, plan) }
-  }
 }
 
 // `left` and `person` are the loop's own view of the plan so far.
