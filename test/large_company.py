@@ -1,8 +1,8 @@
 #!/usr/bin/env python3
 """Runs a large, random company through two copies of the built server.
 
-It compares the gaps with a plain model of SPEC.md, and then has many managers ask for proposals at
-once. To try another size, set EMPLOYEES.
+It compares the gaps with a plain model of SPEC.md, has many managers ask for proposals at once, and
+then checks a plan for the whole company against that model. To try another size, set EMPLOYEES.
 """
 import calendar
 import collections
@@ -72,8 +72,11 @@ def set_up():
         add("/courses", name=str(n), is_refresher=n % 3 == 0, training_ids=[some(TRAININGS) for _ in range(some(3))])
         for n in range(90)
     ]
+    # Everyone needs this training, and it has no class however large the company is.
+    untaught = requirements[0]["training_id"]
+    taught = [course for course in courses if untaught not in course["training_ids"]]
     classes = [
-        add("/classes", course_id=rng.choice(courses)["id"], site_id=rng.choice([None, some(SITES), some(SITES)]),
+        add("/classes", course_id=rng.choice(taught)["id"], site_id=rng.choice([None, some(SITES), some(SITES)]),
             day=TODAY + datetime.timedelta(1 + some(180)), capacity=EMPLOYEES if n == 0 else some(30))
         for n in range(EMPLOYEES // 10)
     ]
@@ -98,8 +101,11 @@ def months_after(day, months):
     return datetime.date(year, month + 1, min(day.day, calendar.monthrange(year, month + 1)[1]))
 
 
+Gap = collections.namedtuple("Gap", "lapse months")  # `lapse` is None if they were never qualified.
+
+
 def model_gaps(person, requirements, courses):
-    """Returns the day on which each training that the person will lack lapses, or None."""
+    """Returns a Gap for each training that the person will lack."""
     periods = collections.defaultdict(list)
     for rule in requirements:
         is_placed = all(rule.get(field, person[field]) == person[field] for field in ["job_id", "site_id"])
@@ -113,24 +119,76 @@ def model_gaps(person, requirements, courses):
             if counts and training in courses[at]["training_ids"]:
                 lapse = months_after(day, min(months))
         if lapse is None or lapse <= BY:
-            gaps[training] = lapse and str(lapse)
+            gaps[training] = Gap(lapse, min(months))
     return gaps
 
 
-def check_plan(plan, gaps, courses, classes):
-    courses, classes = ({each["id"]: each for each in rows} for rows in (courses, classes))
-    closed = set()
+def urgency(gap):
+    return gap.lapse or datetime.date.min
+
+
+def check_report(report, gaps):
+    def line(training, gap):
+        status = "missing" if not gap.lapse else "lapsed" if gap.lapse <= TODAY else "expiring"
+        return training, status, gap.lapse and str(gap.lapse)
+
+    lacking = sorted((who for who in gaps if gaps[who]), key=lambda who: min(map(urgency, gaps[who].values())))
+    assert [person["employee_id"] for person in report] == lacking
+    for person in report:
+        own = sorted(gaps[person["employee_id"]].items(), key=lambda each: (urgency(each[1]), each[0]))
+        lines = [(gap["training_id"], gap["status"], gap["lapses_on"]) for gap in person["gaps"]]
+        assert lines == [line(*each) for each in own], person
+
+
+def check_plan(plan, confirmed, gaps, people, courses, classes):
+    courses, classes, people = ({each["id"]: each for each in rows} for rows in (courses, classes, people))
+
+    def closes(offer, who, training):
+        course, gap = courses[offer["course_id"]], gaps[who][training]
+        if training not in course["training_ids"]:
+            return False
+        if gap.lapse is None or gap.lapse <= offer["day"]:
+            return not course["is_refresher"]
+        return months_after(offer["day"], gap.months) > gap.lapse
+
+    def is_open(offer, who):
+        return offer["site_id"] in (None, people[who]["site_id"])
+
+    least_urgent = collections.defaultdict(lambda: datetime.date.min)  # of those proposed for each class
     for place in plan["proposals"]:
-        course = courses[classes[place["class_id"]]["course_id"]]
-        assert place["closes"], place
-        for training in place["closes"]:
-            lapse = gaps[place["employee_id"]][training]
-            assert training in course["training_ids"], place
-            assert not course["is_refresher"] or place["day"] < lapse, place
-            closed.add((place["employee_id"], training))
-    unplaced = {(gap["employee_id"], gap["training_id"]) for gap in plan["unplaced"]}
-    assert closed and unplaced == {(who, training) for who in gaps for training in gaps[who]} - closed
-    print(f"{len(plan['proposals'])} places close {len(closed)} gaps, and {len(unplaced)} are left")
+        who, offer = place["employee_id"], classes[place["class_id"]]
+        closed = sorted(training for training in gaps[who] if closes(offer, who, training))
+        assert closed and closed == sorted(place["closes"]), place
+        assert is_open(offer, who) and place["day"] == str(offer["day"]), place
+        least_urgent[offer["id"]] = max(least_urgent[offer["id"]], min(urgency(gaps[who][each]) for each in closed))
+
+    held, taken = collections.defaultdict(list), collections.Counter()
+    for place in confirmed + plan["proposals"]:
+        held[place["employee_id"]].append(classes[place["class_id"]])
+        taken[place["class_id"]] += 1
+    offers_in = collections.defaultdict(list)
+    for offer in classes.values():
+        for training in courses[offer["course_id"]]["training_ids"]:
+            offers_in[training].append(offer)
+
+    unplaced = []
+    for who, own in gaps.items():
+        for training, gap in own.items():
+            if any(closes(offer, who, training) for offer in held[who]):
+                continue
+            would_do = [offer for offer in offers_in[training] if is_open(offer, who) and closes(offer, who, training)]
+            unplaced.append((who, training, "no_seat" if would_do else "no_class"))
+
+            # Each of those is on a day that's taken, or is full of gaps that are as urgent.
+            for offer in would_do:
+                if all(other["day"] != offer["day"] for other in held[who]):
+                    assert taken[offer["id"]] == offer["capacity"], (who, offer)
+                    assert least_urgent[offer["id"]] <= urgency(gap), (who, offer)
+
+    assert sorted((gap["employee_id"], gap["training_id"], gap["reason"]) for gap in plan["unplaced"]) == sorted(unplaced)
+    reasons = collections.Counter(reason for _, _, reason in unplaced)
+    assert plan["proposals"] and reasons["no_seat"] and reasons["no_class"]
+    print(f"{len(plan['proposals'])} places are proposed, and these gaps are left: {dict(reasons)}")
 
 
 def check_capacities(places, classes):
@@ -142,11 +200,7 @@ def check_capacities(places, classes):
 def run():
     managers, requirements, courses, classes, people = set_up()
     gaps = {person["id"]: model_gaps(person, requirements, courses) for person in people}
-    reported = {
-        person["employee_id"]: {gap["training_id"]: gap["lapses_on"] for gap in person["gaps"]}
-        for person in timed("GET", f"/gaps?by={BY}")["employees"]
-    }
-    assert reported == {who: own for who, own in gaps.items() if own}
+    check_report(timed("GET", f"/gaps?by={BY}")["employees"], gaps)
 
     tokens = [call("POST", f"/accounts/{manager}/token")["token"] for manager in managers]
     began = time.monotonic()
@@ -154,11 +208,15 @@ def run():
         ask = lambda n: call("POST", f"/proposals?by={BY}", token=tokens[n], port=PORTS[n % 2])
         plans = list(pool.map(ask, range(MANAGERS)))
     print(f"{MANAGERS} managers at once: {time.monotonic() - began:.2f} s")
-    check_capacities([place for plan in plans for place in plan["proposals"]], classes)
+    proposals = [place for plan in plans for place in plan["proposals"]]
+    check_capacities(proposals, classes)
 
+    confirmed = rng.sample(proposals, EMPLOYEES // 50)
+    for place in confirmed:
+        call("PUT", f"/classes/{place['class_id']}/places/{place['employee_id']}")
     plan = timed("POST", f"/proposals?by={BY}")
-    check_plan(plan, gaps, courses, classes)
-    check_capacities(plan["proposals"], classes)
+    check_plan(plan, confirmed, gaps, people, courses, classes)
+    check_capacities(confirmed + plan["proposals"], classes)
     for path in ["/employees", "/classes", "/places", "/employees/1/training", "/gaps?by=9999-12-31"]:
         timed("GET", path)
 
