@@ -72,3 +72,20 @@ test "a late refresher counts once the pass that bridges the break is recorded" 
     expect admin().get("/employees/{ann}/training").text_at("required.0.lapses_on") == "2028-01-10"
   })
 }
+
+test "one person's training shows its dates, and its status by the day that's asked about" {
+  with_server(() => {
+    company = set_up_company()
+    demand(first_aid, 12)
+    ann = hire("Ann", company.mia)
+    _ = record_pass(company.trainer, ann, add_course("First aid", [first_aid]), "2026-06-01")
+
+    fields: List<Str> = ["status", "passed_on", "lapses_on"]
+    for client in [company.mia.client, company.trainer] {
+      for (by, status) in [("2027-05-31", "current"), ("2027-06-01", "expiring")] {
+        expect column(client.get("/employees/{ann}/training?by={by}"), "required", fields)
+          == ["{status} 2026-06-01 2027-06-01"]
+      }
+    }
+  })
+}

@@ -56,3 +56,16 @@ test "someone who leaves gives up the places that are still to come" {
     expect book(admin(), coming, ann) == 409
   })
 }
+
+test "today's class can be added and booked, and a leaver gives up their place in it" {
+  with_server(() => {
+    company = set_up_company()
+    (mia, ann) = (company.mia.client, hire("Ann", company.mia))
+    class = schedule(add_course("Fire", [fire]), "2027-03-01", 1)
+    expect book(mia, class, ann) == 204
+    expect column(mia.get("/places"), "items", ["employee_id", "day"]) == ["{ann} 2027-03-01"]
+
+    expect admin().patch("/employees/{ann}", `{"is_active":false}`).status() == 204
+    expect mia.get("/classes/{class}/places").int_at("items.size") == 0
+  })
+}

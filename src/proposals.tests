@@ -95,6 +95,14 @@ test "a refresher is proposed before the lapse, and the full course if it's miss
   })
 }
 
+test "a trainer plans only for their own team, though they can look anyone up" {
+  with_server(() => {
+    company = first_aid_company()
+    _ = (hire("Ann", company.mia), schedule(1, "2027-03-10", 1))
+    expect ask(company.trainer).body == `{"by":"2027-06-30","proposals":[],"unplaced":[]}`
+  })
+}
+
 test "managers who ask at once share the seats" {
   with_server(() => {
     company = first_aid_company()
