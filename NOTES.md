@@ -18,6 +18,9 @@
 5. Nobody is proposed a class that wouldn't close a gap of theirs, or two classes on one day.
 6. A manager sees and changes only their own team, and only trainers and administrators record
    passes.
+7. No gap is left while a free seat would close it, and no gap gets a place while a more urgent one
+   in the same plan could still get one.
+8. A plan says truly which gaps each place closes, which are left, and why.
 
 ## Other rules
 - A pass on 1 March with a period of 12 months covers the end of next February, and lapses on

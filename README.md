@@ -67,23 +67,54 @@ person with more gaps. Each gets the best class that still has a seat:
 2. Among those, the one that closes the most of that person's gaps.
 3. Among those, the earliest.
 
-This is greedy, so it may not close the greatest possible number of gaps. On four cores, a plan for
-20,000 employees with 600,000 passes and 2,000 classes took 3 s, and one for 50,000 took 9 s.
+This is greedy, so it may not close the greatest possible number of gaps. An urgent gap takes its
+best class even if another would do, and that seat or day was a later gap's only way to avoid a
+lapse. On four cores, a plan for 20,000 employees with 600,000 passes and 2,000 classes took 3 s, and
+one for 50,000 took 9 s.
 
 ## What's proved, and what's tested
-Proved, of the functions in src/core/:
+### Proved
+These hold of the functions in src/core/, for whatever rows and dates they're given.
+
+Reports:
 - A person's list has exactly the trainings that are demanded of them, each once, with the
   strictest period.
-- A qualification runs for exactly that period from a real pass, which is a full course or the end
-  of an unbroken run of refreshers after one. No later pass is ignored, except a late refresher.
-- A plan gives no class more people than the free seats that it was told of, and nobody two classes
-  on one day. Each place is after today, is open to the person's site, and is in a training that was
-  given as their gap. A refresher is only proposed for a gap that hasn't lapsed by its day.
+- They're qualified on a day just when a pass that counts hasn't run out by then. A full course
+  always counts, and a refresher only in the period of an earlier pass that counts, in the same
+  training. The dates are those of the latest pass that counts.
+- Their gaps are exactly the trainings on their list that aren't covered on the day `by`, most urgent
+  first.
+- A training is `missing` just when no pass counts, `lapsed` when it ran out today or earlier,
+  `expiring` when it runs out after today and by `by`, and otherwise `current`.
 
-Checked by the database at every commit: no class has more places than its capacity, and nobody has
-two on one day.
+Plans:
+- A class is taken to close a gap just when a pass in it, once recorded, would qualify the person on
+  a day that they'd otherwise be lacking. That's for a class that's no earlier than their passes.
+- No class gets more people than its free seats, and nobody gets two classes on one day. Each place
+  is after today, is open to the person's site, and closes a gap of theirs.
+- No gap is left while a free seat would close it, or would close it with better timing. The seat
+  has to be in a class after today, open to the person's site, on a day that they have free.
+- No place is given for a gap while one that's ahead of it in the order above could still get one.
+  Each place is the best that was left for its gap, by the three steps above.
+- Each place's `closes` has just the gaps that its class closes. `unplaced` has just the gaps that no
+  place closes, old or new. `no_class` means that no class after today, open to their site, would
+  close it. `no_seat` means that some would, but each is full or on a day when they have another.
 
-Only tested: reading the rows that those functions are given, and writing their answers; the order of
-urgency and the ranking of classes; that no gap is left while a seat would close it; who may see and
-change what; and requests that race. test/large_company.py (which needs Python and psql) compares
-the built server's gaps with a plain model.
+The proofs stop at those functions. They don't cover a call that panics or runs out of time or
+memory, and don't say that a plan closes as many gaps as it could.
+
+### Checked by the database at every commit
+No class has more places than its capacity, and nobody has two on one day.
+
+### Only tested
+- Reading the rows that those functions are given, such as free seats and booked places, and saving
+  and sending their answers. That includes leaving out inactive employees, refusing a pass in the
+  future, the order of people in `/gaps`, and that a plan's reply lists no gap twice.
+  test/large_company.py (which needs Python and psql) checks the built server's report and plan for
+  5,000 employees against a plain model.
+- Who may see and change what. src/main.tests calls every route as each role and team.
+  src/access.tests checks that a manager's replies don't depend on another team's passes, duties or
+  leavers, or on who has a seat. How full a class is isn't secret, and nor are gaps in ids.
+- Requests that race. src/races.tests runs a booking against a plan, and each of them against a cut
+  in capacity and against an employee who is leaving. Other tests race bookings with bookings, and
+  plans with plans.

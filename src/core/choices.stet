@@ -35,7 +35,7 @@ pub fn Offer.closes(self, gap: Standing) -> Bool {
     result
   }
 
-  // So is a refresher that's in time, if its period runs past the lapse.
+  // A class before the lapse, even a refresher, will do just when its period runs past the lapse.
   claim if gap.held?.lapses_on is some(lapse)
       and @day < lapse
       and @training_ids.has(gap.training_id) {

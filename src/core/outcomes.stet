@@ -125,7 +125,8 @@ fn reason_for(
   if has_class { :no_seat } else { :no_class }
 }
 
-// Why a gap that no place closes has `no_seat`, if some class would do.
+// What `no_seat` means. Unless a place closes the gap, each class that would do is full, or is on a
+// day when the person has another.
 pub proof fn no_seat_is_true(
   people: [Person],
   offers: [Offer],
