@@ -1,4 +1,5 @@
 import keys { KeyChecks }
+import tasks
 import server/scenarios { anonymous }
 import ./scenes { add_user, admin, with_server }
 
@@ -27,5 +28,21 @@ test "a token stops working once it's replaced or revoked" {
     expect bo.client.get("/accounts").status() == 401
     expect admin().delete("/accounts/{ann.id}/token").status() == 204
     expect ann.client.get("/accounts").status() == 401
+  })
+}
+
+test "an administrator can't undo their revocation with a request that's already under way" {
+  with_server(() => {
+    ann = add_user("ann", "admin")
+    path = "/accounts/{ann.id}/token"
+    statuses = tasks.all(
+      () => ann.client.with_slow_body(2s).post(path, `{   }`).status(),
+      () => {
+        _ = tasks.sleep(500ms)
+        admin().delete(path).status()
+      },
+    )
+
+    expect statuses == (401, 204)
   })
 }
