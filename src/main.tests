@@ -1,5 +1,6 @@
 // Tests of every route at once, including any that are added later.
 import keys { KeyChecks }
+import tasks
 import server/access_test { Customer }
 import server/request_search
 import server/scenarios
@@ -57,6 +58,30 @@ test "each route keeps teams apart, and each role to its own work" {
     :shared_reply("GET /classes"),
     :shared_input("/classes/:class_id/places/*", "class_id"),
   ])
+}
+
+test "no route serves a request whose token was withdrawn while it was under way" {
+  set_time_limit(120s)
+  withdrawal: Str = each("DELETE", "POST")  // It's revoked, or replaced.
+  with_company(() => {
+    var served = List<Text>()
+    for (method, pattern) in scenarios.served_routes() {
+      if pattern == "/healthz" { continue }
+      ann = add_user("ann", "admin")
+      path = scenarios.fill_in_path(pattern, ["1"])[0]
+      (status, _) = tasks.all(
+        () => ann.client.with_slow_body(2s).call(method, path, `{   }`).status(),
+        () => {
+          _ = tasks.sleep(500ms)
+          expect admin().call(withdrawal, "/accounts/{ann.id}/token", "").status() < 300
+        },
+      )
+
+      if status != 401 { served.push("{method} {pattern} {status}") }
+    }
+
+    expect served == []
+  })
 }
 
 // Each seed takes about half a minute.
