@@ -21,6 +21,7 @@
 7. No gap is left while a free seat would close it, and no gap gets a place while a more urgent one
    in the same plan could still get one.
 8. A plan says truly which gaps each place closes, which are left, and why.
+9. Once a token is revoked or replaced, no request that was sent with it can start its work.
 
 ## Other rules
 - A pass on 1 March with a period of 12 months covers the end of next February, and lapses on
@@ -41,5 +42,6 @@
 - An inactive employee keeps their passes, loses their places from today on, and is in no report of
   gaps or plan.
 - A team is a manager's direct reports only.
+- Revoking a token doesn't wait for a transaction that has already begun, so a plan may still finish.
 - `ADMIN_TOKEN` can only be revoked by changing the setting.
 - A name has at most 200 characters, a renewal period 1,200 months, and a class 100,000 seats.

@@ -112,9 +112,10 @@ No class has more places than its capacity, and nobody has two on one day.
   future, the order of people in `/gaps`, and that a plan's reply lists no gap twice.
   test/large_company.py (which needs Python and psql) checks the built server's report and plan for
   5,000 employees against a plain model.
-- Who may see and change what. src/main.tests calls every route as each role and team.
-  src/access.tests checks that a manager's replies don't depend on another team's passes, duties or
-  leavers, or on who has a seat. How full a class is isn't secret, and nor are gaps in ids.
+- Who may see and change what. src/main.tests calls every route as each role and team, and with a
+  token that's withdrawn during the request. src/access.tests checks that a manager's replies don't
+  depend on another team's passes, duties or leavers, or on who has a seat. How full a class is isn't
+  secret, and nor are gaps in ids.
 - Requests that race. src/races.tests runs a booking against a plan, and each of them against a cut
   in capacity and against an employee who is leaving. Other tests race bookings with bookings, and
   plans with plans.

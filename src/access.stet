@@ -1,10 +1,12 @@
 // Who is calling, and which rows they may reach. A statement takes each table from one of these
 // functions, so a handler can't forget the rule.
 
+import error
 import json { Json }
 import keys
 import sql { Row }
 import server/auth
+import server/db { Tx }
 import server/http { SignedIn, Staff }
 import server/tables
 import server/verbs
@@ -20,35 +22,75 @@ pub type Role = manager | trainer | admin
 pub Role is Json
 pub Role is Row
 
-pub type User = SignedIn<Text>
-pub type Trainer = verbs.HasRole<Text, 1>
-pub type Admin = Staff<Text>
+// Whose token a request came with. `token_hash` is none for ADMIN_TOKEN, which isn't stored.
+pub type Login { account_id: Int, token_hash: [u8; 32]? }
 
-expect Int(Role.trainer) == 1
-
-pub fn account_id(user: User) -> Int {
-  user.id.to_int() else panic("sign_in gives each caller their account's id")
-}
+pub type Router = http.Router<Login>
 
 // The first migration adds this account.
-const admin_id: Str = "1"
+const admin_id = 1
 
 data TokenOwner is Row { id: Int, role: Role }
 
 // The first administrator's token is a setting. Every other is stored, as its hash.
-pub fn sign_in(request: http.SignInRequest, admin_token: keys.Key) -> auth.SignIn<Text> {
+pub fn sign_in(request: http.SignInRequest, admin_token: keys.Key) -> auth.SignIn<Login> {
   proof = auth.verify_key("ADMIN_TOKEN", request.bearer(), admin_token) catch e {
     return auth.key_unavailable(e)
   }
 
   if proof is not none {
-    return auth.by_proof_lookup(proof, _ => :found(copy admin_id, Int(Role.admin)))
+    return auth.by_proof_lookup_with_id(
+      proof,
+      _ => :found(Login { account_id: admin_id, token_hash: none }, Int(Role.admin)),
+      login => "{login.account_id}",
+    )
   }
 
-  auth.by_hash(request.bearer(), hash => {
-    owner = Accounts.whole().find_by_token<TokenOwner>("token_hash", hash) else return :unknown
-    :found("{owner.id}", Int(owner.role))
-  })
+  auth.by_hash_with_id(
+    request.bearer(),
+    hash => {
+      owner = Accounts.whole().find_by_token<TokenOwner>("token_hash", hash) else return :unknown
+      :found(Login { account_id: owner.id, token_hash: hash }, Int(owner.role))
+    },
+    login => "{login.account_id}",
+  )
+}
+
+// `sign_in` runs before the request has been read, and before its transaction. So each caller below
+// is checked again, or a request that was under way could outlast a revocation, and undo it.
+fn Login.check_token(self, edit tx: Tx) {
+  hash = @token_hash else return
+  owner = tx.one<Int>("select id from {Accounts.rows()} where token_hash = {hash}")
+  if owner is none { fail error.new(401, "sign in to do this") }
+}
+
+// Someone whose role is at least `least`.
+pub check HasRole<least> { pub readonly account_id: Int, role: Int }
+
+pub HasRole<least> is verbs.Caller<Login> {
+  checks = ["live token"]
+  role = least
+
+  fn admit(take by: SignedIn<Login>, _given: (), edit tx: Tx) -> HasRole<least> {
+    by.id.check_token(edit tx)
+    HasRole { account_id: by.id.account_id, role: by.role }
+  }
+}
+
+pub type User = HasRole<0>
+pub type Trainer = HasRole<1>
+
+expect Int(Role.trainer) == 1
+
+pub check Admin {}
+
+pub Admin is verbs.Caller<Login> {
+  checks = ["live token"]
+
+  fn admit(take by: Staff<Login>, _given: (), edit tx: Tx) -> Admin {
+    by.id.check_token(edit tx)
+    Admin {}
+  }
 }
 
 // ## Accounts
@@ -110,7 +152,7 @@ pub fn everyone(_: Admin) -> People { People { rows: Employees.rows() } }
 // Those whose manager the caller is. An administrator's team is the whole company.
 pub fn team(user: User) -> People {
   if user.role >= Int(Role.admin) { return People { rows: Employees.rows() } }
-  People { rows: Employees.rows().where("manager_id = {account_id(user)}") }
+  People { rows: Employees.rows().where("manager_id = {user.account_id}") }
 }
 
 // A trainer may look anyone up, in order to record their passes.

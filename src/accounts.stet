@@ -8,7 +8,7 @@ import server/verbs { Verbs }
 import ./access { Admin, Role }
 import ./api { Added, Name, Paging }
 
-pub fn add_routes(edit router: http.Router<Text>) {
+pub fn add_routes(edit router: access.Router) {
   router.read("GET /accounts", list_accounts)
   router.change("POST /accounts", add_account)
 

@@ -7,7 +7,7 @@ import server/verbs { Verbs }
 import ./access { Admin, Editable, User }
 import ./api { Added, Name, Paging }
 
-pub fn add_routes(edit router: http.Router<Text>) {
+pub fn add_routes(edit router: access.Router) {
   router.read("GET /sites", (_: User, paging: Paging) => list(access.sites(), paging))
   router.change("POST /sites", (admin: Admin, edit tx: Tx, new: Named) => {
     add(edit tx, access.sites_to_edit(admin), new)

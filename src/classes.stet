@@ -9,7 +9,7 @@ import server/verbs { Verbs }
 import ./access { Trainer, User }
 import ./api { Added, Paging }
 
-pub fn add_routes(edit router: http.Router<Text>) {
+pub fn add_routes(edit router: access.Router) {
   router.read("GET /classes", list_classes)
   router.change("POST /classes", add_class)
   router.change("PATCH /classes/:id", set_capacity)

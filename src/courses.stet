@@ -9,7 +9,7 @@ import server/verbs { Verbs }
 import ./access { Admin, User }
 import ./api { Added, Name, Paging }
 
-pub fn add_routes(edit router: http.Router<Text>) {
+pub fn add_routes(edit router: access.Router) {
   router.read("GET /courses", list_courses)
   router.change("POST /courses", add_course)
   router.change("DELETE /courses/:id", remove_course)

@@ -10,7 +10,7 @@ import server/verbs { Verbs }
 import ./access { Admin, People, User }
 import ./api { Added, Name, Paging }
 
-pub fn add_routes(edit router: http.Router<Text>) {
+pub fn add_routes(edit router: access.Router) {
   router.read("GET /employees", list_employees)
   router.read("GET /employees/:id", show_employee)
   router.change("POST /employees", add_employee)

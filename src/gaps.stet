@@ -12,7 +12,7 @@ import ./core/standings { Standing, Status }
 import ./employees { Filter }
 import ./records
 
-pub fn add_routes(edit router: http.Router<Text>) {
+pub fn add_routes(edit router: access.Router) {
   router.query("GET /employees/:id/training", show_training)
   router.with(api.company_wide(), group => group.query("GET /gaps", list_gaps))
 }

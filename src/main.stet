@@ -24,7 +24,7 @@ import ./places
 import ./proposals
 import ./requirements
 
-fn add_routes(edit router: http.Router<Text>) {
+fn add_routes(edit router: access.Router) {
   accounts.add_routes(edit router)
   catalog.add_routes(edit router)
   requirements.add_routes(edit router)

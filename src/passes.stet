@@ -11,7 +11,7 @@ import ./access { Trainer, User }
 import ./api { Added, Paging }
 import ./employees { Employee }
 
-pub fn add_routes(edit router: http.Router<Text>) {
+pub fn add_routes(edit router: access.Router) {
   router.query("GET /employees/:id/passes", list_passes)
   router.change("POST /passes", add_pass)
   router.change("DELETE /passes/:id", remove_pass)
@@ -31,7 +31,7 @@ fn add_pass(trainer: Trainer, edit tx: Tx, new: NewPass) -> Created<Added> {
   if new.day > api.today() { fail api.bad_field("day", "can't be in the future") }
   api.created(tx.execute_one<Int>("""
     insert into {access.passes_to_edit(trainer)} (employee_id, course_id, day, recorded_by)
-    values ({new.employee_id}, {new.course_id}, {new.day}, {access.account_id(trainer.caller)})
+    values ({new.employee_id}, {new.course_id}, {new.day}, {trainer.account_id})
     returning id
     """))
 }

@@ -4,14 +4,13 @@ import json { Json }
 import sql { Row }
 import time { Date }
 import server/db { Page, Tx }
-import server/http
 import server/verbs { Verbs }
 import ./access { User }
 import ./api { Paging }
 import ./classes { Class }
 import ./employees { Employee, Filter }
 
-pub fn add_routes(edit router: http.Router<Text>) {
+pub fn add_routes(edit router: access.Router) {
   router.read("GET /places", list_upcoming)
   router.read("GET /classes/:class_id/places", list_in_class)
   router.change("PUT /classes/:class_id/places/:employee_id", confirm)

@@ -2,7 +2,6 @@
 // be offered the last one.
 import time { Date }
 import server/db { Tx }
-import server/http
 import server/verbs { Verbs }
 import ./access { People, User }
 import ./api
@@ -16,7 +15,7 @@ import ./places { Place }
 import ./records { Record }
 
 // A repeat just plans again, so it needs no idempotency key.
-pub fn add_routes(edit router: http.Router<Text>) {
+pub fn add_routes(edit router: access.Router) {
   router.with(api.company_wide(), group => group.change("POST /proposals", propose, key: :ignored))
 }
 

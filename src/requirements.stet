@@ -9,7 +9,7 @@ import ./access { Admin, User }
 import ./api { Added, Paging }
 import ./core/needs { Months }
 
-pub fn add_routes(edit router: http.Router<Text>) {
+pub fn add_routes(edit router: access.Router) {
   router.read("GET /requirements", list_requirements)
   router.change("POST /requirements", add_requirement)
   router.change("DELETE /requirements/:id", remove_requirement)
