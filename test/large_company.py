@@ -7,32 +7,17 @@ then checks a plan for the whole company against that model. To try another size
 import calendar
 import collections
 import datetime
-import http.client
-import json
 import os
 import random
-import subprocess
 import time
 from concurrent.futures import ThreadPoolExecutor
 
+from harness import PORTS, TODAY, add, call, sql, two_servers
+
 EMPLOYEES = int(os.environ.get("EMPLOYEES", 5000))
 TRAININGS, SITES, JOBS, DUTIES, MANAGERS = 30, 8, 20, 10, 16
-ADMIN = "a token that is only for this test"
-PORTS = [int(os.environ["PORT"]), int(os.environ["PORT"]) + 1]
-TODAY = datetime.datetime.now(datetime.timezone.utc).date()
 BY = TODAY + datetime.timedelta(90)
 rng = random.Random(1)
-
-
-def call(method, path, body=None, token=ADMIN, port=PORTS[0]):
-    connection = http.client.HTTPConnection("127.0.0.1", port, timeout=120)
-    headers = {"authorization": f"Bearer {token}", "content-type": "application/json"}
-    connection.request(method, path, body and json.dumps(body, default=str), headers)
-    reply = connection.getresponse()
-    text = reply.read()
-    connection.close()
-    assert reply.status < 300, (method, path, reply.status, text)
-    return json.loads(text) if text else None
 
 
 def timed(method, path):
@@ -40,16 +25,6 @@ def timed(method, path):
     reply = call(method, path)
     print(f"{method} {path}: {time.monotonic() - began:.2f} s")
     return reply
-
-
-def add(path, **fields):
-    return {"id": call("POST", path, fields)["id"], **fields}
-
-
-def sql(statement, rows=()):
-    lines = "".join("\t".join(map(str, row)) + "\n" for row in rows)
-    command = ["psql", "-qAt", os.environ["DATABASE_URL"], "-c", statement]
-    return subprocess.run(command, input=lines, text=True, check=True, stdout=subprocess.PIPE).stdout
 
 
 def some(count):
@@ -221,24 +196,5 @@ def run():
         timed("GET", path)
 
 
-def wait_until_up(port):
-    for _ in range(600):
-        try:
-            return call("GET", "/sites", port=port)
-        except ConnectionError:
-            time.sleep(0.1)
-    raise TimeoutError("the server didn't start")
-
-
-servers = [
-    subprocess.Popen([os.environ["PROGRAM"]], env={**os.environ, "PORT": str(port), "ADMIN_TOKEN": ADMIN})
-    for port in PORTS
-]
-try:
-    for port in PORTS:
-        wait_until_up(port)
+with two_servers():
     run()
-finally:
-    for server in servers:
-        server.terminate()
-        server.wait()
