@@ -1,12 +1,11 @@
 #!/usr/bin/env python3
 """Asks for a plan that takes seconds, as a large company's does, while other requests keep coming.
 
-A trigger slows the plan down, so that this doesn't depend on the machine's speed. It can't be a
+A trigger counts the plan's tries and slows each down, whatever the machine's speed. This can't be a
 scene, since a statement takes none of a scene's time.
 """
 import datetime
 import threading
-import time
 from concurrent.futures import ThreadPoolExecutor
 
 from harness import PORTS, TODAY, add, call, sql, two_servers
@@ -17,45 +16,91 @@ ANN, BO, CLASS = 1, 2, 1
 
 def set_up():
     """Ann lacks a training. Bo doesn't need it, but can be booked by hand."""
-    for path, name in [("/sites", "North"), ("/jobs", "Driver"), ("/jobs", "Clerk"), ("/trainings", "Fire")]:
+    for path, name in [("/sites", "North"), ("/sites", "South"), ("/jobs", "Driver"), ("/jobs", "Clerk")]:
         add(path, name=name)
+    add("/trainings", name="Fire")
     add("/requirements", training_id=1, job_id=1, renewal_months=12)
     add("/courses", name="Fire", is_refresher=False, training_ids=[1])
     add("/employees", name="Ann", job_id=1, site_id=1)
-    add("/employees", name="Bo", job_id=2, site_id=1)
+    add("/employees", name="Bo", job_id=2, site_id=2)
     add("/classes", course_id=1, day=TODAY + datetime.timedelta(7), capacity=5)
     sql(f"""
+        create sequence tries;
         create function dawdle() returns trigger language plpgsql
-          as 'begin perform pg_sleep({PLAN_SECONDS}); return new; end';
+          as $$ begin perform nextval('tries'), pg_sleep({PLAN_SECONDS}); return new; end $$;
         create trigger slow_plan before insert on place
           for each row when (not new.is_confirmed) execute function dawdle()
         """)
 
 
+def send(method, path, body=None):
+    return call(method, path, body, port=PORTS[1])
+
+
 def book():
-    call("PUT", f"/classes/{CLASS}/places/{BO}", port=PORTS[1])
+    send("PUT", f"/classes/{CLASS}/places/{BO}")
 
 
-def plan_during(write):
-    """Both the plan and every one of the writes have to succeed."""
+def give_up():
+    send("DELETE", f"/classes/{CLASS}/places/{BO}")
+    book()
+
+
+def resize():
+    for capacity in [4, 5]:
+        send("PATCH", f"/classes/{CLASS}", {"capacity": capacity})
+
+
+def cancel():
+    other = add("/classes", course_id=1, site_id=2, day=TODAY + datetime.timedelta(8), capacity=1)["id"]
+    send("PUT", f"/classes/{other}/places/{BO}")
+    send("DELETE", f"/classes/{other}")
+
+
+def leave():
+    send("PATCH", f"/employees/{BO}", {"is_active": False})
+    send("PATCH", f"/employees/{BO}", {"is_active": True})
+    book()
+
+
+def plan_for_bo():
+    send("POST", "/proposals?site_id=2")
+
+
+def look():
+    for path in ["/classes", "/places", "/gaps"]:
+        send("GET", path)
+
+
+def record_pass():
+    send("DELETE", f"/passes/{add('/passes', employee_id=BO, course_id=1, day=TODAY)['id']}")
+
+
+def plan_during(*requests):
+    """The plan has to be worked out just once, and every one of the requests has to succeed."""
     is_done = threading.Event()
 
-    def keep_writing():
-        while not is_done.wait(0.2):
-            write()
+    def repeat(request):
+        while not is_done.wait(0.5):
+            request()
 
-    began = time.monotonic()
-    with ThreadPoolExecutor(1) as pool:
-        writes = pool.submit(keep_writing)
+    book()
+    sql("alter sequence tries restart")
+    with ThreadPoolExecutor(len(requests)) as pool:
+        running = [pool.submit(repeat, request) for request in requests]
         try:
             plan = call("POST", "/proposals")
         finally:
             is_done.set()
-        writes.result()
-    print(f"a plan during {write.__name__}: {time.monotonic() - began:.2f} s")
+    for each in running:
+        each.result()
     assert [(place["employee_id"], place["class_id"]) for place in plan["proposals"]] == [(ANN, CLASS)], plan
+    assert sql("select last_value from tries") == "1\n", [each.__name__ for each in requests]
 
 
 with two_servers():
     set_up()
-    plan_during(book)
+
+    # Postgres can refuse a plan for two requests that it would allow apart, so passes go with each.
+    for request in [book, give_up, resize, cancel, leave, plan_for_bo, look]:
+        plan_during(request, record_pass)
