@@ -36,6 +36,8 @@
 - Today's classes aren't proposed, but places in them are kept and can still be booked.
 - Proposals stay as they are until someone asks again, even if a pass, a job or a site changes. One
   that was given up may then come back.
+- A change to a class or a place waits for any plan that's running, and so does a leaver. If more
+  than about 14 are waiting on one server (`SQL_POOL` less two), its other requests wait too.
 - A booking by hand may be at any site and in any course, whether or not it closes a gap.
 - A course can't be changed, and a class can't be moved. To change a requirement, add the new one
   and delete the old.

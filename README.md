@@ -118,4 +118,5 @@ No class has more places than its capacity, and nobody has two on one day.
   secret, and nor are gaps in ids.
 - Requests that race. src/races.tests runs a booking against a plan, and each of them against a cut
   in capacity and against an employee who is leaving. Other tests race bookings with bookings, and
-  plans with plans.
+  plans with plans. test/slow_plan.py checks that none of those, or a change to a class, makes a slow
+  plan start again.

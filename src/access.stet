@@ -187,10 +187,28 @@ pub fn passes_to_edit(_: Trainer) -> Editable<Passes> { Passes.rows() }
 
 // ## Classes
 
+type PlanningTurn {}
+PlanningTurn is tables.Shared { name = "planning_turn" }
+
+// A plan reads every class and place, and can take seconds. If another request changed one in that
+// time, the plan would have to start again, and might never finish. So those requests take turns,
+// and each takes its turn before it reads any seats.
+pub check SeatsTurn {}
+
+pub fn take_turn(edit tx: Tx) -> SeatsTurn {
+  // Waiting on the row below would count as reading it, and that can also undo a running plan.
+  tx.execute("select pg_advisory_xact_lock(hashtext(current_schema() || '.planning_turn'))")
+
+  // If someone has had a turn since this transaction began, this restarts it before it does any
+  // work.
+  tx.must_change("update {PlanningTurn.rows()} set count = count + 1")
+  SeatsTurn {}
+}
+
 pub type Classes {}
 Classes is tables.Shared { name = "class" }
 pub fn classes() -> sql.Rows<Classes> { Classes.rows().read_only() }
-pub fn classes_to_edit(_: Trainer) -> Editable<Classes> { Classes.rows() }
+pub fn classes_to_edit(_: Trainer, _: SeatsTurn) -> Editable<Classes> { Classes.rows() }
 
 pub type Places {}
 Places is tables.Shared { name = "place" }
@@ -200,8 +218,11 @@ fn People.all_places(self) -> Editable<Places> {
 }
 
 pub fn People.places(self) -> sql.Rows<Places> { @all_places().read_only() }
-pub fn places_to_edit(user: User) -> Editable<Places> { team(user).all_places() }
-pub fn everyones_places(admin: Admin) -> Editable<Places> { everyone(admin).all_places() }
+pub fn places_to_edit(user: User, _: SeatsTurn) -> Editable<Places> { team(user).all_places() }
+
+pub fn everyones_places(admin: Admin, _: SeatsTurn) -> Editable<Places> {
+  everyone(admin).all_places()
+}
 
 pub data SeatsTaken { class_id: Int, taken: Int }
 pub SeatsTaken is Row
@@ -210,7 +231,3 @@ pub SeatsTaken is Row
 pub fn seats_taken() -> sql.Rows<SeatsTaken> {
   "select class_id, count(*) as taken from {Places.rows()} group by class_id"
 }
-
-pub type PlanningTurn {}
-PlanningTurn is tables.Shared { name = "planning_turn" }
-pub fn planning_turn() -> Editable<PlanningTurn> { PlanningTurn.rows() }

@@ -48,8 +48,9 @@ data NewClass is Json { course_id: Int, site_id: Int?, day: Date, capacity: Capa
 
 fn add_class(trainer: Trainer, edit tx: Tx, new: NewClass) -> Created<Added> {
   if new.day < api.today() { fail api.bad_field("day", "can't be in the past") }
+  classes = access.classes_to_edit(trainer, access.take_turn(edit tx))
   api.created(tx.execute_one<Int>("""
-    insert into {access.classes_to_edit(trainer)} (course_id, site_id, day, capacity)
+    insert into {classes} (course_id, site_id, day, capacity)
     values ({new.course_id}, {new.site_id}, {new.day}, {new.capacity}) returning id
     """))
 }
@@ -58,11 +59,12 @@ data NewCapacity is Json { capacity: Capacity }
 
 // The rule class_within_capacity refuses this if more places are already taken.
 fn set_capacity(trainer: Trainer, edit tx: Tx, id: Int, new: NewCapacity) {
-  classes = access.classes_to_edit(trainer)
+  classes = access.classes_to_edit(trainer, access.take_turn(edit tx))
   tx.must_change("update {classes} set capacity = {new.capacity} where id = {id}")
 }
 
 // Its places go with it.
 fn cancel_class(trainer: Trainer, edit tx: Tx, id: Int) {
-  tx.must_change("delete from {access.classes_to_edit(trainer)} where id = {id}")
+  classes = access.classes_to_edit(trainer, access.take_turn(edit tx))
+  tx.must_change("delete from {classes} where id = {id}")
 }

@@ -92,7 +92,7 @@ fn change_employee(admin: Admin, edit tx: Tx, id: Int, patch: http.Patch<Details
 
   // Someone who has left gives up their seats.
   if not new.is_active {
-    places = access.everyones_places(admin)
+    places = access.everyones_places(admin, access.take_turn(edit tx))
     tx.execute("delete from {places} where employee_id = {id} and day >= {api.today()}")
   }
 }

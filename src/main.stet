@@ -60,7 +60,8 @@ pub fn main() {
   // A transaction sends nothing while its plan is being worked out.
   opened.idle_transaction_timeout = api.max_planning_time
 
-  // A plan starts again for each one that's ahead of it, and the pools hold 16 for each server.
+  // A request that waits for its turn with the seats starts again for each one that's ahead of it,
+  // and the pools hold 16 for each server.
   opened.max_attempts = 64
   opened.migrate<database.Migrations>()
 

@@ -34,16 +34,16 @@ fn list_in_class(user: User, class_id: Int, paging: Paging) -> Page<Place> {
 // Confirms the place that was proposed, or else takes a free seat. The database refuses that if the
 // class is full, or the employee has another on its day.
 fn confirm(user: User, edit tx: Tx, class_id: Int, employee_id: Int) {
+  places = access.places_to_edit(user, access.take_turn(edit tx))
   employee = error.found(tx.find<Employee>(employees.rows(access.team(user)), employee_id))
   class = error.found(tx.find<Class>(classes.on_or_after(api.today()), class_id))
   if not employee.is_active { fail error.conflict("That employee has left.") }
 
-  places = access.places_to_edit(user)
   tx.execute("delete from {places} where class_id = {class_id} and employee_id = {employee_id}")
   tx.insert(places, Place { class_id, day: class.day, employee_id, is_confirmed: true })
 }
 
 fn give_up(user: User, edit tx: Tx, class_id: Int, employee_id: Int) {
-  places = access.places_to_edit(user)
+  places = access.places_to_edit(user, access.take_turn(edit tx))
   tx.must_change("delete from {places} where class_id = {class_id} and employee_id = {employee_id}")
 }

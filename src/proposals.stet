@@ -24,12 +24,8 @@ fn propose(user: User, edit tx: Tx, horizon: Horizon, filter: Filter) -> Plan {
   today = api.today()
   window = Window { today, by: horizon.last_day(today) }
 
-  // Plans compete for the same seats, so of those that overlap only one can commit. This has the
-  // others wait and start again before they've done the work, and not after.
-  tx.must_change("update {access.planning_turn()} set count = count + 1")
-
+  places = access.places_to_edit(user, access.take_turn(edit tx))
   team = filter.applied_to(access.team(user))
-  places = access.places_to_edit(user)
   tx.execute("""
     delete from {places} where not is_confirmed and day > {today}
       and employee_id in (select employee.id from {team.employees()})
