@@ -2,7 +2,7 @@ import keys { KeyChecks }
 import tasks
 import server/scenarios { Reply, TestClient, day, kill, start, wait }
 import ./scenes {
-  Company, add_course, admin, book, column, demand, fire, first_aid, hire, north, record_pass,
+  Company, add, add_course, admin, book, column, demand, fire, first_aid, hire, north, record_pass,
   schedule, set_up_company, south, with_server,
 }
 
@@ -48,6 +48,28 @@ test "a plan favors the course that closes two gaps, and says what it couldn't c
     expect ask(company.mia.client).body == plan.body
     expect column(admin().get("/places"), "items", ["employee_id", "is_confirmed"])
       == ["2 false", "1 false"]
+  })
+}
+
+test "a seat isn't kept for someone whose other classes close all the same gaps" {
+  with_server(() => {
+    company = first_aid_company()
+    lifting = add("/trainings", `{"name":"Lifting"}`)
+    demand(fire, 12)
+    demand(lifting, 12)
+    (ann, bo) = (hire("Ann", company.mia), hire("Bo", company.mia))
+    all_three = add_course("Safety day", [first_aid, fire, lifting])
+    _ = record_pass(company.trainer, ann, add_course("Induction", [fire, lifting]), "2026-04-01")
+    _ = record_pass(company.trainer, bo, all_three, "2026-06-01")
+
+    // The safety day suits Ann's most urgent gap, but her other two will have lapsed by then.
+    _ = schedule(all_three, "2027-05-01", 1)
+    _ = schedule(add_course("Emergencies", [first_aid, fire]), "2027-03-10", 1)
+    _ = schedule(add_course("Lifting", [lifting]), "2027-03-11", 1)
+
+    plan = ask(company.mia.client)
+    expect left_out(plan) == []
+    expect proposed(plan) == ["Ann 2027-03-10 [1,2]", "Ann 2027-03-11 [3]", "Bo 2027-05-01 [1,2,3]"]
   })
 }
 
