@@ -61,6 +61,10 @@ pub fn propose(people: [Person], offers: [Offer], window: Window) -> List<Propos
   // No gap is left while a free seat would close it, or would close it with better timing.
   claim every turn: Turn { given.is_settled(turn, result) }
 
+  // In the finished plan, each place does something for a gap that the person's other places don't,
+  // and no more urgent gap is left wanting that class.
+  claim every each in result { given.is_deserved(each, result) }
+
   // Nobody gets a place while a gap that's ahead of theirs could still get one, and each place is
   // the best that was left for its gap.
   claim every k in 0..result.size { given.is_fair(result[k], result[..k]) }
@@ -170,6 +174,24 @@ pub spec fn Given.is_available(self, at: Int, turn: Turn, plan: [Proposal]) -> B
 pub spec fn Given.is_settled(self, turn: Turn, plan: [Proposal]) -> Bool {
   opaque
   every at in 0..@offers.size { not @is_available(at, turn, plan) }
+}
+
+// Whether some gap of the person would be worse off without this place, and no gap that the class
+// would help is more urgent than that one.
+pub spec fn Given.is_deserved(self, place: Proposal, plan: [Proposal]) -> Bool {
+  opaque
+  person = @people.get(place.person) else return false
+  offer = @offers.get(place.offer) else return false
+  others = @places_of(place.person, plan).filter(other => other.day != offer.day)
+  any gap in person.gaps {
+    choices.adds_to(offer, gap, others, @window.by) and every who, rival in @people {
+      every theirs in rival.gaps {
+        if choices.is_wanted(offer, rival, theirs, @places_of(who, plan), @window) {
+          not standings.is_more_urgent(theirs, gap)
+        }
+      }
+    }
+  }
 }
 
 spec fn Given.is_best(self, at: Int, turn: Turn, plan: [Proposal]) -> Bool {

@@ -1,3 +1,4 @@
+import random
 import ./samples { date, full, lapsing, missing, refresher, until, with_gaps }
 
 // Returns each proposal's person and offer.
@@ -76,5 +77,31 @@ test "a seat that would close a gap is only ever withheld for one that's as urge
         })
       }
     }
+  }
+}
+
+// A few people with most of five gaps, and classes that overlap and have a seat or two.
+fn crowded(seed: u64) -> (List<Person>, List<Offer>) {
+  var rng = random.new(seed)
+  trainings: List<Int> = [1, 2, 3, 4, 5]
+  people = List.filled_by(5, _ => with_gaps(trainings.filter(_ => rng.below(4) > 0).map(id => {
+    if rng.below(2) == 0 { missing(id) } else { lapsing(id, "2027-0{2 + rng.below(5)}-15") }
+  })))
+
+  offers = List.filled_by(12, _ => {
+    day = "2027-0{3 + rng.below(5)}-{1 + rng.below(2)}0"
+    offer = full(day, trainings.filter(_ => rng.below(5) < 2), 1 + rng.below(2))
+    Offer { ..offer, is_refresher: rng.below(4) == 0 }
+  })
+
+  (people, offers)
+}
+
+test "each place would still be proposed if the person's others were already booked" (seed: u64) {
+  (people, offers) = crowded(seed)
+  proposals = plan(people, offers)
+  for (who, at) in proposals {
+    others = proposals.filter(each => each.0 == who and each.1 != at).map(each => offers[each.1])
+    expect plan([Person { ..people[who], booked: others }], [offers[at]]) == [(0, 0)]
   }
 }
