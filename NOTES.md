@@ -15,11 +15,12 @@
 2. Nobody is shown as qualified on a day that their passes don't cover.
 3. A refresher counts only if it was taken before the earlier qualification lapsed.
 4. A class never has more places, proposed and confirmed together, than its capacity.
-5. Nobody is proposed a class that wouldn't close a gap of theirs, or two classes on one day.
+5. Nobody is proposed a class that does nothing for their gaps that their other places don't, or two
+   classes on one day.
 6. A manager sees and changes only their own team, and only trainers and administrators record
    passes.
-7. No gap is left while a free seat would close it, and no gap gets a place while a more urgent one
-   in the same plan could still get one.
+7. No gap is left while a free seat would close it, or while the same plan gives that seat to a less
+   urgent gap.
 8. A plan says truly which gaps each place closes, which are left, and why.
 9. Once a token is revoked or replaced, no request that was sent with it can start its work.
 

@@ -67,10 +67,14 @@ person with more gaps. Each gets the best class that still has a seat:
 2. Among those, the one that closes the most of that person's gaps.
 3. Among those, the earliest.
 
+A later choice can leave an earlier place with nothing to do, or needed only for a gap that's less
+urgent than another that wants the seat. Such places are taken back, and the gaps take another round
+of turns, until there are none.
+
 This is greedy, so it may not close the greatest possible number of gaps. An urgent gap takes its
 best class even if another would do, and that seat or day was a later gap's only way to avoid a
-lapse. On four cores, a plan for 20,000 employees with 600,000 passes and 2,000 classes took 3 s, and
-one for 50,000 took 9 s.
+lapse. On four cores, a plan for 20,000 employees with 600,000 passes and 2,000 classes took 4 s, and
+one for 50,000 took 12 s.
 
 ## What's proved, and what's tested
 ### Proved
@@ -94,14 +98,17 @@ Plans:
   is after today, is open to the person's site, and closes a gap of theirs.
 - No gap is left while a free seat would close it, or would close it with better timing. The seat
   has to be in a class after today, open to the person's site, on a day that they have free.
-- No place is given for a gap while one that's ahead of it in the order above could still get one.
-  Each place is the best that was left for its gap, by the three steps above.
+- Each proposed place closes some gap with better timing than the person's other places do, and no
+  more urgent gap in the plan is left wanting that class.
+- In each round, no place is given for a gap while one that's ahead of it in the order above could
+  still get one, and each place is the best that was left for its gap, by the three steps above. A
+  place that meets the last rule isn't taken back, and if all do, the first round is the plan.
 - Each place's `closes` has just the gaps that its class closes. `unplaced` has just the gaps that no
   place closes, old or new. `no_class` means that no class after today, open to their site, would
   close it. `no_seat` means that some would, but each is full or on a day when they have another.
 
 The proofs stop at those functions. They don't cover a call that panics or runs out of time or
-memory, and don't say that a plan closes as many gaps as it could.
+memory, and don't say that a plan closes as many gaps as it could. That the rounds end is only tested.
 
 ### Checked by the database at every commit
 No class has more places than its capacity, and nobody has two on one day.

@@ -100,7 +100,7 @@ fn Offer.timing(self, gap: Standing, by: Date) -> Timing {
 }
 
 // Whether the class closes the gap with better timing than any that's already booked.
-fn Offer.helps(self, gap: Standing, booked: [Offer], by: Date) -> Bool {
+pub fn Offer.helps(self, gap: Standing, booked: [Offer], by: Date) -> Bool {
   claim result == adds_to(self, gap, booked, by)
 
   @closes(gap) and booked.all(other => {
@@ -111,10 +111,33 @@ fn Offer.helps(self, gap: Standing, booked: [Offer], by: Date) -> Bool {
 pub fn Offer.suits(self, person: Person, gap: Standing, window: Window) -> Bool {
   claim result == can_take(self, person, gap, window)
 
-  @free_seats > 0
-    and @is_open_to(person.site_id, window.today)
+  @free_seats > 0 and @is_wanted_by(person, gap, window)
+}
+
+pub fn Offer.is_wanted_by(self, person: Person, gap: Standing, window: Window) -> Bool {
+  claim result == is_wanted(self, person, gap, person.booked, window)
+
+  @is_open_to(person.site_id, window.today)
     and @helps(gap, person.booked, window.by)
     and person.booked.all(other => other.day != @day)
+}
+
+// A quick way to tell that no class could help the gap, since it has a place with the best timing
+// that it can get. That's true of most gaps after a plan's first round.
+pub fn Person.is_content(self, gap: Standing, window: Window) -> Bool {
+  claim if result {
+    every offer: Offer { not is_wanted(offer, self, gap, @booked, window) }
+  }
+
+  best: Timing = if not gap.is_lacking_on(window.today) {
+    :lasting
+  } else if window.by > window.today {
+    :by_the_date
+  } else {
+    :later
+  }
+
+  @booked.any(offer => offer.closes(gap) and Int(offer.timing(gap, window.by)) <= Int(best))
 }
 
 // The lowest is best: by its timing, then by how many gaps it closes, and then the earliest.
@@ -126,19 +149,58 @@ fn Offer.rank(self, person: Person, gap: Standing, by: Date) -> (Int, Int, Date)
   (Int(@timing(gap, by)), -closed, @day)
 }
 
-// For each training's id, the positions of the offers that give it. With this, a gap isn't compared
-// with every class in the company.
-pub type Shortlists = Map<Int, List<Size>>
+// The positions of the offers that are worth trying for each kind of gap. With this, a gap isn't
+// compared with every class in the company.
+pub type Shortlists = Map<GapKind, List<Size>>
+
+pub data GapKind { training_id: Int, can_refresh: Bool }
+
+pub fn kind_of(gap: Standing, today: Date) -> GapKind {
+  GapKind { training_id: gap.training_id, can_refresh: not gap.is_lacking_on(today) }
+}
+
+fn Offer.kinds(self) -> List<GapKind> {
+  claim every kind: GapKind { result.has(kind) == is_for(self, kind) }
+
+  var kinds = List<GapKind>()
+  for training_id in @training_ids {
+    kinds.push(GapKind { training_id, can_refresh: true })
+    if not @is_refresher { kinds.push(GapKind { training_id, can_refresh: false }) }
+  }
+
+  kinds
+}
+
+spec fn is_for(offer: Offer, kind: GapKind) -> Bool {
+  offer.training_ids.has(kind.training_id) and (kind.can_refresh or not offer.is_refresher)
+}
 
 pub fn shortlists_of(offers: [Offer]) -> Shortlists {
   claim indexes(result, offers)
 
   var shortlists = Shortlists()
   for at, offer in offers {
-    for training_id in offer.training_ids { shortlists.get_or_insert(training_id, []).push(at) }
+    invariant indexes(shortlists, offers[..at])
+
+    add_to(edit shortlists, offer.kinds(), at)
   }
 
   shortlists
+}
+
+fn add_to(edit shortlists: Shortlists, kinds: [GapKind], new: Size) {
+  claim every kind: GapKind {
+    every at: Size {
+      lists(shortlists, kind, at)
+        == (lists(old shortlists, kind, at) or (at == new and kinds.has(kind)))
+    }
+  }
+
+  for kind in kinds { shortlists.get_or_insert(kind, []).push(new) }
+}
+
+spec fn lists(shortlists: Shortlists, kind: GapKind, at: Size) -> Bool {
+  shortlists.get(kind) is some(listed) and listed.has(at)
 }
 
 pub spec fn indexes(shortlists: Shortlists, offers: [Offer]) -> Bool {
@@ -146,7 +208,9 @@ pub spec fn indexes(shortlists: Shortlists, offers: [Offer]) -> Bool {
     every at in listed { at < offers.size }
   })
     and every at in 0..offers.size {
-      every id in offers[at].training_ids { shortlists.get(id) is some(listed) and listed.has(at) }
+      every kind: GapKind {
+        if is_for(offers[at], kind) { shortlists.get(kind) is some(listed) and listed.has(at) }
+      }
     }
 }
 
@@ -180,10 +244,11 @@ pub fn best_offer(
   }
 
   prove every offer in offers {
-    if offer.suits(person, gap, window) { offer.training_ids.has(gap.training_id) }
+    if offer.suits(person, gap, window) { is_for(offer, kind_of(gap, window.today)) }
   }
 
-  listed = try shortlists.get(gap.training_id)
+  if person.is_content(gap, window) { return none }
+  listed = try shortlists.get(kind_of(gap, window.today))
   var best: Size? = none
   for done, at in listed {
     invariant every seen in listed[..done] {

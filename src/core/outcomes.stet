@@ -39,19 +39,7 @@ pub fn plan_for(people: [Person], offers: [Offer], window: Window) -> Plan {
   claim every place in result.proposals { not place.closes.is_empty() }
 
   chosen = plans.propose(people, offers, window)
-  var placed = copy people
-  for done, each in chosen {
-    invariant placed.size == people.size
-    invariant every who, person in people {
-      placed[who].employee_id == person.employee_id
-        and placed[who].site_id == person.site_id
-        and placed[who].gaps == person.gaps
-        and placed[who].booked == given.places_of(who, chosen[..done])
-    }
-
-    placed[each.person].booked.push(offers[each.offer])
-  }
-
+  placed = plans.with_places(people, offers, window, chosen)
   Plan {
     by: window.by,
     proposals: chosen.map(each => proposed(people[each.person], offers[each.offer])),
@@ -118,9 +106,10 @@ fn reason_for(
   proved require choices.indexes(shortlists, offers)
   claim (result is :no_seat) == any offer in offers { would_do(offer, person, gap, today) }
 
-  has_class = shortlists.get(gap.training_id) is some(listed) and listed.any(position => {
-    offers[position].is_open_to(person.site_id, today) and offers[position].closes(gap)
-  })
+  has_class = shortlists.get(choices.kind_of(gap, today)) is some(listed)
+    and listed.any(position => {
+      offers[position].is_open_to(person.site_id, today) and offers[position].closes(gap)
+    })
 
   if has_class { :no_seat } else { :no_class }
 }

@@ -1,6 +1,7 @@
 // Shares out the free seats, to the most urgent gaps first.
 import time { Date }
 import ./choices { Offer, Person, Window }
+import ./reviews
 import ./standings
 
 // These are positions in the lists that were passed to `propose`. `gap` is the one that the class
@@ -37,26 +38,12 @@ fn turns_by_urgency(people: [Person]) -> List<Turn> {
   })
 }
 
+// A class that's given for one gap can make an earlier one needless. So this takes back each place
+// that's no longer deserved and shares out the seats again, until there's none to take back. Each
+// round either shortens the plan, or helps a gap that's more urgent than any that it sets back.
 pub fn propose(people: [Person], offers: [Offer], window: Window) -> List<Proposal> {
-  claim every each in result { each.person < people.size and each.offer < offers.size }
-
-  // No class is given more people than it has free seats.
-  claim every at in 0..offers.size {
-    result.count(each => each.offer == at) <= offers[at].free_seats
-  }
-
-  // Each is an upcoming class that the person can go to, and that closes a gap of theirs.
-  claim every each in result { is_of_use(offers[each.offer], people[each.person], window) }
-
-  // Nobody is given two classes on one day.
-  claim every i in 0..result.size {
-    every j in 0..i {
-      result[i].person != result[j].person
-        or offers[result[i].offer].day != offers[result[j].offer].day
-    }
-  }
-
   spec given = Given { people, offers, window }
+  claim given.is_possible(result)
 
   // No gap is left while a free seat would close it, or would close it with better timing.
   claim every turn: Turn { given.is_settled(turn, result) }
@@ -65,12 +52,45 @@ pub fn propose(people: [Person], offers: [Offer], window: Window) -> List<Propos
   // and no more urgent gap is left wanting that class.
   claim every each in result { given.is_deserved(each, result) }
 
+  // The first round stands, unless it has a place that isn't deserved.
+  claim if share_out(people, offers, window, []) returns first {
+    result == first or any each in first { not given.is_deserved(each, first) }
+  }
+
+  var plan = share_out(people, offers, window, [])
+  spec first = plan
+  loop {
+    invariant given.is_possible(plan)
+    invariant every turn: Turn { given.is_settled(turn, plan) }
+    invariant plan == first or any each in first { not given.is_deserved(each, first) }
+
+    kept = reviews.without_undeserved(people, offers, window, plan)
+    if kept.size == plan.size { return plan }
+    plan = share_out(people, offers, window, kept)
+  }
+}
+
+// Adds to the places in `kept`, with one turn for each gap.
+fn share_out(
+  people: [Person],
+  offers: [Offer],
+  window: Window,
+  kept: [Proposal],
+) -> List<Proposal> {
+  spec given = Given { people, offers, window }
+  proved require given.is_possible(kept)
+  claim given.is_possible(result)
+  claim result.size >= kept.size and result[..kept.size] == kept
+  claim every turn: Turn { given.is_settled(turn, result) }
+
   // Nobody gets a place while a gap that's ahead of theirs could still get one, and each place is
   // the best that was left for its gap.
-  claim every k in 0..result.size { given.is_fair(result[k], result[..k]) }
+  claim every k in kept.size..result.size { given.is_fair(result[k], result[..k]) }
 
   shortlists = choices.shortlists_of(offers)
-  var planned = copy people, left = copy offers, proposals = List<Proposal>()
+  var planned = with_places(people, offers, window, kept)
+  var left = without_seats(offers, kept)
+  var proposals = copy kept
   turns = turns_by_urgency(people)
   for done, turn in turns {
     invariant left.size == offers.size and planned.size == people.size
@@ -90,7 +110,8 @@ pub fn propose(people: [Person], offers: [Offer], window: Window) -> List<Propos
     invariant every each in proposals { is_of_use(offers[each.offer], people[each.person], window) }
     invariant every i in 0..people.size { planned[i].booked == given.places_of(i, proposals) }
     invariant every past in turns[..done] { given.is_settled(past, proposals) }
-    invariant every k in 0..proposals.size { given.is_fair(proposals[k], proposals[..k]) }
+    invariant proposals.size >= kept.size and proposals[..kept.size] == kept
+    invariant every k in kept.size..proposals.size { given.is_fair(proposals[k], proposals[..k]) }
 
     person = planned[turn.person]
     best = choices.best_offer(left, shortlists, person, person.gaps[turn.gap], window)
@@ -120,6 +141,51 @@ pub fn propose(people: [Person], offers: [Offer], window: Window) -> List<Propos
   proposals
 }
 
+// Returns `people`, with their places in `plan` as if they were booked.
+pub fn with_places(
+  people: [Person],
+  offers: [Offer],
+  window: Window,
+  plan: [Proposal],
+) -> List<Person> {
+  spec given = Given { people, offers, window }
+  proved require every each in plan { each.person < people.size and each.offer < offers.size }
+  claim given.is_view(result, plan)
+
+  var placed = copy people
+  for done, each in plan {
+    invariant given.is_view(placed, plan[..done])
+
+    placed[each.person].booked.push(offers[each.offer])
+  }
+
+  placed
+}
+
+fn without_seats(offers: [Offer], plan: [Proposal]) -> List<Offer> {
+  proved require every each in plan { each.offer < offers.size }
+  proved require every at in 0..offers.size {
+    plan.count(each => each.offer == at) <= offers[at].free_seats
+  }
+
+  claim result.size == offers.size and every i in 0..offers.size {
+    result[i] == Offer { ..offers[i], free_seats: result[i].free_seats }
+      and result[i].free_seats + plan.count(each => each.offer == i) == offers[i].free_seats
+  }
+
+  var left = copy offers
+  for done, taken in plan {
+    invariant left.size == offers.size and every i in 0..offers.size {
+      left[i] == Offer { ..offers[i], free_seats: left[i].free_seats }
+        and left[i].free_seats + plan[..done].count(each => each.offer == i) == offers[i].free_seats
+    }
+
+    left[taken.offer].free_seats -= 1
+  }
+
+  left
+}
+
 // ## The claims' terms
 
 spec fn is_busy(person: Person, day: Date) -> Bool {
@@ -147,6 +213,38 @@ spec fn is_ahead(a: Turn, b: Turn, people: [Person]) -> Bool {
 
 // What `propose` was given. Its methods ask about a plan, or about the first part of one.
 pub spec data Given { people: [Person], offers: [Offer], window: Window }
+
+pub spec fn Given.is_possible(self, plan: [Proposal]) -> Bool {
+  is_in_range = every each in plan { each.person < @people.size and each.offer < @offers.size }
+  if not is_in_range { return false }
+
+  // No class is given more people than it has free seats.
+  fits = every at in 0..@offers.size {
+    plan.count(each => each.offer == at) <= @offers[at].free_seats
+  }
+
+  // Each is an upcoming class that the person can go to, and that closes a gap of theirs.
+  helps = every each in plan {
+    is_of_use(@offers[each.offer], @people[each.person], @window)
+  }
+
+  // Nobody is given two classes on one day.
+  fits and helps and every i in 0..plan.size {
+    every j in 0..i {
+      plan[i].person != plan[j].person or @offers[plan[i].offer].day != @offers[plan[j].offer].day
+    }
+  }
+}
+
+// Whether `placed` is just the people, with their places in `plan` as if they were booked.
+pub spec fn Given.is_view(self, placed: [Person], plan: [Proposal]) -> Bool {
+  placed.size == @people.size and every who, person in @people {
+    placed[who].employee_id == person.employee_id
+      and placed[who].site_id == person.site_id
+      and placed[who].gaps == person.gaps
+      and placed[who].booked == @places_of(who, plan)
+  }
+}
 
 // The classes that this person had already, and then those that are proposed for them.
 pub spec fn Given.places_of(self, who: Int, plan: [Proposal]) -> [Offer] {

@@ -33,6 +33,18 @@ test "a gap that a shared course would close too late gets its own class" {
   expect plan([person], offers) == [(0, 0), (0, 1)]
 }
 
+test "a day that's freed goes to an urgent gap, even if a less urgent one had the seat" {
+  ann = with_gaps([missing(1), missing(4), lapsing(2, "2027-04-01"), lapsing(3, "2027-04-01")])
+  offers = [
+    full("2027-05-01", [1, 2, 3]),
+    full("2027-03-10", [1, 2]),
+    full("2027-03-11", [3]),
+    full("2027-05-01", [4]),
+  ]
+
+  expect plan([ann, with_gaps([lapsing(4, "2027-06-01")])], offers) == [(0, 1), (0, 2), (0, 3)]
+}
+
 test "there may be nobody, or nothing on offer" {
   expect plan([], [full("2027-03-10", [1])]).is_empty()
   expect plan([with_gaps([missing(1)]), with_gaps([])], []).is_empty()
