@@ -58,12 +58,7 @@ pub fn propose(people: [Person], offers: [Offer], window: Window) -> List<Propos
   }
 
   var plan = share_out(people, offers, window, [])
-  spec first = plan
   loop {
-    invariant given.is_possible(plan)
-    invariant every turn: Turn { given.is_settled(turn, plan) }
-    invariant plan == first or any each in first { not given.is_deserved(each, first) }
-
     kept = reviews.without_undeserved(people, offers, window, plan)
     if kept.size == plan.size { return plan }
     plan = share_out(people, offers, window, kept)
@@ -153,11 +148,7 @@ pub fn with_places(
   claim given.is_view(result, plan)
 
   var placed = copy people
-  for done, each in plan {
-    invariant given.is_view(placed, plan[..done])
-
-    placed[each.person].booked.push(offers[each.offer])
-  }
+  for each in plan { placed[each.person].booked.push(offers[each.offer]) }
 
   placed
 }

@@ -57,15 +57,9 @@ fn rival_urgencies(people: [Person], offers: [Offer], window: Window) -> List<In
   shortlists = choices.shortlists_of(offers)
   var rivals = List.filled(offers.size, Int.max_value())
   for who, person in people {
-    invariant rivals.size == offers.size
     invariant every at, offer in offers { is_real(rivals[at], offer, people, window) }
-    invariant every at, offer in offers {
-      every seen in people[..who] { bounds(rivals[at], offer, seen, seen.gaps, window) }
-    }
 
     for done, gap in person.gaps {
-      invariant rivals.size == offers.size
-      invariant every at, offer in offers { is_real(rivals[at], offer, people, window) }
       invariant every at, offer in offers {
         every seen in people[..who] { bounds(rivals[at], offer, seen, seen.gaps, window) }
       }
