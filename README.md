@@ -93,22 +93,25 @@ Reports:
 
 Plans:
 - A class is taken to close a gap just when a pass in it, once recorded, would qualify the person on
-  a day that they'd otherwise be lacking. That's for a class that's no earlier than their passes.
+  a day that they'd otherwise be lacking. That's for a class that's no earlier than their passes. It
+  doesn't say that they'd be qualified on the day `by`.
 - No class gets more people than its free seats, and nobody gets two classes on one day. Each place
   is after today, is open to the person's site, and closes a gap of theirs.
 - No gap is left while a free seat would close it, or would close it with better timing. The seat
   has to be in a class after today, open to the person's site, on a day that they have free.
 - Each proposed place closes some gap with better timing than the person's other places do, and no
-  more urgent gap in the plan is left wanting that class.
+  gap in the plan that's more urgent than that one is left wanting the class. Such a place is
+  *deserved*.
 - In each round, no place is given for a gap while one that's ahead of it in the order above could
   still get one, and each place is the best that was left for its gap, by the three steps above. A
-  place that meets the last rule isn't taken back, and if all do, the first round is the plan.
+  round doesn't take back a place that's deserved, and if all of the first round's are, it's the plan.
 - Each place's `closes` has just the gaps that its class closes. `unplaced` has just the gaps that no
   place closes, old or new. `no_class` means that no class after today, open to their site, would
   close it. `no_seat` means that some would, but each is full or on a day when they have another.
 
 The proofs stop at those functions. They don't cover a call that panics or runs out of time or
-memory, and don't say that a plan closes as many gaps as it could. That the rounds end is only tested.
+memory, and don't say that a plan closes as many gaps as it could.
+That the rounds end is only tested.
 
 ### Checked by the database at every commit
 No class has more places than its capacity, and nobody has two on one day.
