@@ -153,3 +153,29 @@ test "a plan that's interrupted is saved whole or not at all" {
     expect proposed(ask(company.mia.client)) == ["Ann 2027-03-10 [1]", "Bo 2027-03-10 [1]"]
   })
 }
+
+test "a question that would be misread is refused, and the proposals stay" {
+  with_server(() => {
+    company = first_aid_company()
+    mia = company.mia.client
+    _ = record_pass(company.trainer, hire("Ann", company.mia), 1, "2026-03-31")
+    _ = schedule(1, "2027-03-03", 1)
+    by = "2027-04-30"
+    expect proposed(mia.post("/proposals?by={by}", "")) == ["Ann 2027-03-03 [1]"]
+
+    expect mia.post("/proposals", `{"by":"2027-04-30"}`).status() == 400
+    for (reply, field) in [
+      (mia.post("/proposals?bye={by}", ""), "bye"),
+      (mia.get("/gaps?bye={by}"), "bye"),
+      (mia.get("/employees/1/training?bye={by}"), "bye"),
+      (mia.get("/places?site=1"), "site"),
+    ] {
+      expect reply.status() == 400 and reply.text_at("field") == field
+    }
+
+    expect column(mia.get("/places?site_id=1&limit=1"), "items", ["day"]) == ["2027-03-03"]
+    for body in ["", `{}`] {
+      expect proposed(mia.post("/proposals?by={by}", body)) == ["Ann 2027-03-03 [1]"]
+    }
+  })
+}
