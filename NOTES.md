@@ -30,6 +30,8 @@
     available at its turn.
 11. Each place in a finished plan was given in its turn, and was then the best left for its gap,
     however many rounds the plan took.
+12. A request that's refused changes nothing, and no part of my question about gaps or proposals is
+    silently ignored.
 
 ## Other rules
 The owner has decided these:

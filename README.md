@@ -59,6 +59,10 @@ take `site_id` and `manager_id`. A list has `items`, and if there are more, a `n
 `?after=`. Adding something replies with its `id`, and is safe to retry with an `Idempotency-Key`.
 An error is `{"error": …}`. A duplicate, a full class, or an id in a body that names nothing is 409.
 
+A route that reads a query string refuses a name that it doesn't take, with 400 and that name in
+`field`. `POST /proposals` refuses with 400 any body but an empty one or `{}`, and so does a `GET` of
+gaps, of an employee's training or of places.
+
 ## How places are chosen
 Gaps take turns: first those who were never qualified, then the earliest lapse, and among equals the
 person with more gaps. Each gets the best class that still has a seat:
@@ -126,6 +130,8 @@ No class has more places than its capacity, and nobody has two on one day.
   token that's withdrawn during the request. src/access.tests checks that a manager's replies don't
   depend on another team's passes, duties or leavers, or on who has a seat. How full a class is isn't
   secret, and nor are gaps in ids.
+- Refusing what would be misread. src/api.tests sends names and bodies to each route that reads a
+  query string.
 - Requests that race. src/races.tests runs a booking against a plan, and each of them against a cut
   in capacity and against an employee who is leaving. Other tests race bookings with bookings, and
   plans with plans. test/slow_plan.py checks that none of those, or a change to a class, makes a slow

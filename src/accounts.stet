@@ -6,7 +6,7 @@ import server/db { Page, Tx }
 import server/http { Created }
 import server/verbs { Verbs }
 import ./access { Admin, Role }
-import ./api { Added, Name, Paging }
+import ./api { Added, Name, Only, Paging }
 
 pub fn add_routes(edit router: access.Router) {
   router.read("GET /accounts", list_accounts)
@@ -20,7 +20,7 @@ pub fn add_routes(edit router: access.Router) {
 data NewAccount is Json { name: Name, role: Role }
 data Account is Json, Row { id: Int, name: Text, role: Role }
 
-fn list_accounts(admin: Admin, paging: Paging) -> Page<Account> {
+fn list_accounts(admin: Admin, paging: Paging, _: Only<Paging>) -> Page<Account> {
   db.page<Account>(access.accounts(admin), "id", paging.page())
 }
 

@@ -5,10 +5,13 @@ import server/db { Page, Tx }
 import server/http { Created }
 import server/verbs { Verbs }
 import ./access { Admin, Editable, User }
-import ./api { Added, Name, Paging }
+import ./api { Added, Name, Only, Paging }
 
 pub fn add_routes(edit router: access.Router) {
-  router.read("GET /sites", (_: User, paging: Paging) => list(access.sites(), paging))
+  router.read("GET /sites", (_: User, paging: Paging, _: Only<Paging>) => {
+    list(access.sites(), paging)
+  })
+
   router.change("POST /sites", (admin: Admin, edit tx: Tx, new: Named) => {
     add(edit tx, access.sites_to_edit(admin), new)
   })
@@ -17,7 +20,10 @@ pub fn add_routes(edit router: access.Router) {
     remove(edit tx, access.sites_to_edit(admin), id)
   })
 
-  router.read("GET /jobs", (_: User, paging: Paging) => list(access.jobs(), paging))
+  router.read("GET /jobs", (_: User, paging: Paging, _: Only<Paging>) => {
+    list(access.jobs(), paging)
+  })
+
   router.change("POST /jobs", (admin: Admin, edit tx: Tx, new: Named) => {
     add(edit tx, access.jobs_to_edit(admin), new)
   })
@@ -26,7 +32,10 @@ pub fn add_routes(edit router: access.Router) {
     remove(edit tx, access.jobs_to_edit(admin), id)
   })
 
-  router.read("GET /duties", (_: User, paging: Paging) => list(access.duties(), paging))
+  router.read("GET /duties", (_: User, paging: Paging, _: Only<Paging>) => {
+    list(access.duties(), paging)
+  })
+
   router.change("POST /duties", (admin: Admin, edit tx: Tx, new: Named) => {
     add(edit tx, access.duties_to_edit(admin), new)
   })
@@ -35,7 +44,10 @@ pub fn add_routes(edit router: access.Router) {
     remove(edit tx, access.duties_to_edit(admin), id)
   })
 
-  router.read("GET /trainings", (_: User, paging: Paging) => list(access.trainings(), paging))
+  router.read("GET /trainings", (_: User, paging: Paging, _: Only<Paging>) => {
+    list(access.trainings(), paging)
+  })
+
   router.change("POST /trainings", (admin: Admin, edit tx: Tx, new: Named) => {
     add(edit tx, access.trainings_to_edit(admin), new)
   })

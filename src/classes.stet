@@ -7,7 +7,7 @@ import server/db { Page, Tx }
 import server/http { Created }
 import server/verbs { Verbs }
 import ./access { Trainer, User }
-import ./api { Added, Paging }
+import ./api { Added, Only, Paging }
 
 pub fn add_routes(edit router: access.Router) {
   router.read("GET /classes", list_classes)
@@ -38,7 +38,7 @@ pub fn on_or_after(first_day: Date) -> sql.Rows<Class> {
     """
 }
 
-fn list_classes(_: User, paging: Paging) -> Page<Class> {
+fn list_classes(_: User, paging: Paging, _: Only<Paging>) -> Page<Class> {
   db.page<Class>(on_or_after(api.today()), "day, id", paging.page())
 }
 

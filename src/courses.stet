@@ -7,7 +7,7 @@ import server/http { Created }
 import server/row
 import server/verbs { Verbs }
 import ./access { Admin, User }
-import ./api { Added, Name, Paging }
+import ./api { Added, Name, Only, Paging }
 
 pub fn add_routes(edit router: access.Router) {
   router.read("GET /courses", list_courses)
@@ -27,7 +27,7 @@ pub fn rows() -> sql.Rows<Course> {
     """
 }
 
-fn list_courses(_: User, paging: Paging) -> Page<Course> {
+fn list_courses(_: User, paging: Paging, _: Only<Paging>) -> Page<Course> {
   db.page<Course>(rows(), "id", paging.page())
 }
 

@@ -8,7 +8,7 @@ import server/http { Created }
 import server/row
 import server/verbs { Verbs }
 import ./access { Admin, People, User }
-import ./api { Added, Name, Paging }
+import ./api { Added, Name, Only, Paging }
 
 pub fn add_routes(edit router: access.Router) {
   router.read("GET /employees", list_employees)
@@ -49,7 +49,12 @@ pub fn Filter.applied_to(self, take people: People) -> People {
   people
 }
 
-fn list_employees(user: User, filter: Filter, paging: Paging) -> Page<Employee> {
+fn list_employees(
+  user: User,
+  filter: Filter,
+  paging: Paging,
+  _: Only<Filter, Paging>,
+) -> Page<Employee> {
   db.page<Employee>(rows(filter.applied_to(access.roster(user))), "id", paging.page())
 }
 

@@ -6,7 +6,7 @@ import server/db { Tx }
 import server/http
 import server/verbs { Verbs }
 import ./access { User }
-import ./api
+import ./api { NoBody, Only }
 import ./core/needs { Months }
 import ./core/standings { Standing, Status }
 import ./employees { Filter }
@@ -52,7 +52,14 @@ fn line(standing: Standing, status: Status, names: Map<Int, Text>) -> Line {
 
 data Training is Json { by: Date, required: List<Line> }
 
-fn show_training(user: User, edit tx: Tx, id: Int, horizon: Horizon) -> Training {
+fn show_training(
+  user: User,
+  edit tx: Tx,
+  id: Int,
+  horizon: Horizon,
+  _: Only<Horizon>,
+  _: NoBody,
+) -> Training {
   today = api.today()
   by = horizon.last_day(today)
   [record] =
@@ -65,7 +72,14 @@ data Lacking is Json { employee_id: Int, name: Text, gaps: List<Line> }
 data Report is Json { by: Date, employees: List<Lacking> }
 
 // Whoever has the most urgent gap comes first.
-fn list_gaps(user: User, edit tx: Tx, horizon: Horizon, filter: Filter) -> Report {
+fn list_gaps(
+  user: User,
+  edit tx: Tx,
+  horizon: Horizon,
+  filter: Filter,
+  _: Only<Horizon, Filter>,
+  _: NoBody,
+) -> Report {
   today = api.today()
   by = horizon.last_day(today)
   names = records.training_names(edit tx)

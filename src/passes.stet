@@ -8,7 +8,7 @@ import server/db { Page, Tx }
 import server/http { Created }
 import server/verbs { Verbs }
 import ./access { Trainer, User }
-import ./api { Added, Paging }
+import ./api { Added, Only, Paging }
 import ./employees { Employee }
 
 pub fn add_routes(edit router: access.Router) {
@@ -19,7 +19,7 @@ pub fn add_routes(edit router: access.Router) {
 
 data Listed is Json, Row { id: Int, course_id: Int, day: Date, recorded_by: Int }
 
-fn list_passes(user: User, edit tx: Tx, id: Int, paging: Paging) -> Page<Listed> {
+fn list_passes(user: User, edit tx: Tx, id: Int, paging: Paging, _: Only<Paging>) -> Page<Listed> {
   person = access.roster(user).where("id = {id}")
   _ = error.found(tx.find<Employee>(employees.rows(person), id))
   tx.page<Listed>(person.passes(), "day, id", paging.page())

@@ -6,7 +6,7 @@ import time { Date }
 import server/db { Page, Tx }
 import server/verbs { Verbs }
 import ./access { User }
-import ./api { Paging }
+import ./api { NoBody, Only, Paging }
 import ./classes { Class }
 import ./employees { Employee, Filter }
 
@@ -21,12 +21,24 @@ pub fn add_routes(edit router: access.Router) {
 pub data Place { class_id: Int, day: Date, employee_id: Int, is_confirmed: Bool }
 pub Place is Json, Row
 
-fn list_upcoming(user: User, filter: Filter, paging: Paging) -> Page<Place> {
+fn list_upcoming(
+  user: User,
+  filter: Filter,
+  paging: Paging,
+  _: Only<Filter, Paging>,
+  _: NoBody,
+) -> Page<Place> {
   places = filter.applied_to(access.team(user)).places().where("day >= {api.today()}")
   db.page<Place>(places, "day, employee_id", paging.page())
 }
 
-fn list_in_class(user: User, class_id: Int, paging: Paging) -> Page<Place> {
+fn list_in_class(
+  user: User,
+  class_id: Int,
+  paging: Paging,
+  _: Only<Paging>,
+  _: NoBody,
+) -> Page<Place> {
   places = access.roster(user).places().where("class_id = {class_id}")
   db.page<Place>(places, "employee_id", paging.page())
 }

@@ -4,7 +4,7 @@ import time { Date }
 import server/db { Tx }
 import server/verbs { Verbs }
 import ./access { People, User }
-import ./api
+import ./api { NoBody, Only }
 import ./classes
 import ./core/choices { Offer, Person, Window }
 import ./core/outcomes { Plan }
@@ -20,7 +20,14 @@ pub fn add_routes(edit router: access.Router) {
 }
 
 // Replaces the team's proposals. Confirmed places stay, and so do those in today's classes.
-fn propose(user: User, edit tx: Tx, horizon: Horizon, filter: Filter) -> Plan {
+fn propose(
+  user: User,
+  edit tx: Tx,
+  horizon: Horizon,
+  filter: Filter,
+  _: Only<Horizon, Filter>,
+  _: NoBody,
+) -> Plan {
   today = api.today()
   window = Window { today, by: horizon.last_day(today) }
 

@@ -6,7 +6,7 @@ import server/db { Page, Tx }
 import server/http { Created }
 import server/verbs { Verbs }
 import ./access { Admin, User }
-import ./api { Added, Paging }
+import ./api { Added, Only, Paging }
 import ./core/needs { Months }
 
 pub fn add_routes(edit router: access.Router) {
@@ -26,7 +26,7 @@ data Listed is Row {
 
 Listed is Json { writes_null = true }
 
-fn list_requirements(_: User, paging: Paging) -> Page<Listed> {
+fn list_requirements(_: User, paging: Paging, _: Only<Paging>) -> Page<Listed> {
   db.page<Listed>(access.requirements(), "id", paging.page())
 }
 
