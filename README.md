@@ -68,8 +68,10 @@ Gaps take turns: first those who were never qualified, then the earliest lapse, 
 person with more gaps. Each gets the best class that still has a seat:
 1. One before the lapse (best of all, one whose pass lasts through `by`), else one by `by`, else a
    later one.
-2. Among those, the one that closes the most of that person's gaps.
-3. Among those, the earliest.
+2. If the person is already lacking by then, only those at most 14 days after the earliest that they
+   could be given.
+3. Among those, the one that closes the most of that person's gaps.
+4. Among those, the earliest.
 
 A later choice can leave an earlier place with nothing to do, or needed only for a gap that's less
 urgent than another that wants the seat. Such places are taken back, and the gaps take another round
@@ -107,7 +109,7 @@ Plans:
   gap in the plan that's more urgent than that one is left wanting the class. Such a place is
   *deserved*.
 - In each round, no place is given for a gap while one that's ahead of it in the order above could
-  still get one, and each place is the best that was left for its gap, by the three steps above. A
+  still get one, and each place is the best that was left for its gap, by the four steps above. A
   round doesn't take back a place that's deserved, and if all of the first round's are, it's the plan.
 - Each place's `closes` has just the gaps that its class closes. `unplaced` has just the gaps that no
   place closes, old or new. `no_class` means that no class after today, open to their site, would

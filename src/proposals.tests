@@ -37,13 +37,13 @@ test "a plan favors the course that closes two gaps, and says what it couldn't c
     company = first_aid_company()
     demand(fire, 24)
     _ = schedule(1, "2027-03-10", 1, north)
-    _ = schedule(add_course("Safety day", [first_aid, fire]), "2027-04-01", 1, north)
+    _ = schedule(add_course("Safety day", [first_aid, fire]), "2027-03-24", 1, north)
     for (name, site) in [("Ann", north), ("Bo", north), ("Cy", south)] {
       _ = hire(name, company.mia, site)
     }
 
     plan = ask(company.mia.client)
-    expect proposed(plan) == ["Ann 2027-04-01 [1,2]", "Bo 2027-03-10 [1]"]
+    expect proposed(plan) == ["Ann 2027-03-24 [1,2]", "Bo 2027-03-10 [1]"]
     expect left_out(plan) == ["Bo 2 no_seat", "Cy 1 no_class", "Cy 2 no_class"]
     expect ask(company.mia.client).body == plan.body
     expect column(admin().get("/places"), "items", ["employee_id", "is_confirmed"])
@@ -59,17 +59,17 @@ test "a seat isn't kept for someone whose other classes close all the same gaps"
     demand(lifting, 12)
     (ann, bo) = (hire("Ann", company.mia), hire("Bo", company.mia))
     all_three = add_course("Safety day", [first_aid, fire, lifting])
-    _ = record_pass(company.trainer, ann, add_course("Induction", [fire, lifting]), "2026-04-01")
+    _ = record_pass(company.trainer, ann, add_course("Induction", [fire, lifting]), "2026-03-20")
     _ = record_pass(company.trainer, bo, all_three, "2026-06-01")
 
     // The safety day suits Ann's most urgent gap, but her other two will have lapsed by then.
-    _ = schedule(all_three, "2027-05-01", 1)
+    _ = schedule(all_three, "2027-03-24", 1)
     _ = schedule(add_course("Emergencies", [first_aid, fire]), "2027-03-10", 1)
     _ = schedule(add_course("Lifting", [lifting]), "2027-03-11", 1)
 
     plan = ask(company.mia.client)
     expect left_out(plan) == []
-    expect proposed(plan) == ["Ann 2027-03-10 [1,2]", "Ann 2027-03-11 [3]", "Bo 2027-05-01 [1,2,3]"]
+    expect proposed(plan) == ["Ann 2027-03-10 [1,2]", "Ann 2027-03-11 [3]", "Bo 2027-03-24 [1,2,3]"]
   })
 }
 

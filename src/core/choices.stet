@@ -214,6 +214,9 @@ pub spec fn indexes(shortlists: Shortlists, offers: [Offer]) -> Bool {
     }
 }
 
+// How many days longer someone who's lacking may wait, for a course that closes more gaps.
+const max_extra_wait = 14
+
 // Returns the position of the best offer, and of the first if several are as good.
 pub fn best_offer(
   offers: [Offer],
@@ -225,15 +228,8 @@ pub fn best_offer(
   proved require indexes(shortlists, offers)
   claim (result is none) == every offer in offers { not offer.suits(person, gap, window) }
   claim if result is some(at) { at < offers.size and offers[at].suits(person, gap, window) }
-  claim if result is some(at) {
-    every offer in offers {
-      if offer.suits(person, gap, window) {
-        offers[at].rank(person, gap, window.by) <= offer.rank(person, gap, window.by)
-      }
-    }
-  }
 
-  // The same again, in terms that don't rest on `suits` or `rank`.
+  // It's the best that there is, in terms that don't rest on `suits` or `rank`.
   claim is_choice(result, offers, person, gap, window)
 
   // Nobody is left to lapse when there's a class that would prevent it.
@@ -243,37 +239,40 @@ pub fn best_offer(
     }
   }
 
+  // Nobody is still lacking and waiting for their class 14 days after another that they could have
+  // had.
+  claim if result is some(at) {
+    every offer in offers {
+      every day: Date {
+        if can_take(offer, person, gap, window)
+            and gap.is_lacking_on(day)
+            and day < offers[at].day {
+          days_from(offer.day, day) < 14
+        }
+      }
+    }
+  }
+
   prove every offer in offers {
     if offer.suits(person, gap, window) { is_for(offer, kind_of(gap, window.today)) }
   }
 
   if person.is_content(gap, window) { return none }
   listed = try shortlists.get(kind_of(gap, window.today))
-  var best: Size? = none
-  for done, at in listed {
-    invariant every seen in listed[..done] {
-      if offers[seen].suits(person, gap, window) {
-        best is some(leader)
-          and offers[leader].rank(person, gap, window.by)
-            <= offers[seen].rank(person, gap, window.by)
-      }
-    }
+  suitable = listed.filter(at => offers[at].suits(person, gap, window))
+  earliest = try suitable.min_by(at => offers[at].day)
+  last_day = offers[earliest].day.day_number() + max_extra_wait
+  competing = suitable.filter(at => {
+    not gap.is_lacking_on(offers[at].day) or offers[at].day.day_number() <= last_day
+  })
 
-    offer = offers[at]
-    if not offer.suits(person, gap, window) { continue }
-    if best is some(leader)
-        and offers[leader].rank(person, gap, window.by) <= offer.rank(person, gap, window.by) {
-      continue
-    }
-
-    best = at
-  }
-
-  best
+  competing.min_by(at => offers[at].rank(person, gap, window.by))
 }
 
 // ## The claims' terms
 // These take `booked` apart from the person, so that a claim can add places to it.
+
+spec fn days_from(first: Date, last: Date) -> Int { last.day_number() - first.day_number() }
 
 // The lower, the better a class's day is for the gap.
 pub spec fn lateness(offer: Offer, gap: Standing, by: Date) -> Int {
@@ -324,6 +323,12 @@ pub spec fn is_as_good(
   a.day <= b.day
 }
 
+// Whether `other` rules the class out: the person would already be lacking on its day, and would
+// then wait over 14 days more.
+pub spec fn is_long_after(offer: Offer, other: Offer, gap: Standing) -> Bool {
+  gap.is_lacking_on(other.day) and days_from(other.day, offer.day) > 14
+}
+
 // Whether `choice` is the best of the wanted classes that have a seat, or is none if none has.
 pub spec fn is_choice(
   choice: Size?,
@@ -333,10 +338,29 @@ pub spec fn is_choice(
   window: Window,
 ) -> Bool {
   at = choice else return every offer in offers { not can_take(offer, person, gap, window) }
-  at < offers.size and can_take(offers[at], person, gap, window) and every offer in offers {
+  chosen = offers.get(at) else return false
+  has_best_timing = every offer in offers {
     if can_take(offer, person, gap, window) {
-      is_as_good(offers[at], offer, person, gap, person.booked, window.by)
+      lateness(chosen, gap, window.by) <= lateness(offer, gap, window.by)
     }
+  }
+
+  has_best_timing and competes(chosen, offers, person, gap, window) and every offer in offers {
+    if competes(offer, offers, person, gap, window) {
+      is_as_good(chosen, offer, person, gap, person.booked, window.by)
+    }
+  }
+}
+
+spec fn competes(
+  offer: Offer,
+  offers: [Offer],
+  person: Person,
+  gap: Standing,
+  window: Window,
+) -> Bool {
+  can_take(offer, person, gap, window) and every other in offers {
+    if can_take(other, person, gap, window) { not is_long_after(offer, other, gap) }
   }
 }
 

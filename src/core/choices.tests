@@ -1,4 +1,4 @@
-import ./samples { full, lapsing, missing, refresher, until, with_gaps }
+import ./samples { day, full, lapsing, missing, refresher, until, with_gaps }
 
 // Chooses for the person's first gap.
 fn choice(person: Person, offers: [Offer], by: Str = "2027-06-30") -> Size? {
@@ -6,13 +6,13 @@ fn choice(person: Person, offers: [Offer], by: Str = "2027-06-30") -> Size? {
 }
 
 test "a course that closes more gaps wins, and then the earlier class" {
-  offers = [full("2027-03-10", [1]), full("2027-03-05", [1, 3]), full("2027-04-01", [1, 2])]
+  offers = [full("2027-03-10", [1]), full("2027-03-05", [1, 3]), full("2027-03-19", [1, 2])]
   expect choice(with_gaps([missing(1), missing(2)]), offers) == 2
   expect choice(with_gaps([missing(1)]), offers) == 1
 }
 
 test "closing more gaps isn't worth a lapse, or missing the date" {
-  offers = [full("2027-05-01", [1, 2]), full("2027-04-01", [1])]
+  offers = [full("2027-05-01", [1, 2]), full("2027-04-20", [1])]
   expect choice(with_gaps([lapsing(1, "2027-05-01"), missing(2)]), offers) == 1
   expect choice(with_gaps([missing(1), missing(2)]), offers, "2027-04-30") == 1
   expect choice(with_gaps([missing(1), missing(2)]), offers, "2027-03-01") == 0
@@ -43,4 +43,30 @@ test "for a distant date, a renewal that lasts until then wins, but nobody waits
   offers = [full("2027-03-10", [1]), full("2027-11-01", [1])]
   expect choice(with_gaps([lapsing(1, "2027-12-01")]), offers, "2028-06-01") == 1
   expect choice(with_gaps([missing(1)]), offers, each("2028-06-01", "9999-12-31")) == 0
+}
+
+test "the 14 days run from the earliest class that could be given" {
+  person = Person { ..with_gaps([missing(1), missing(2)]), booked: [full(day(3), [9])] }
+  out_of_reach = each(
+    full(day(0), [1]),
+    full(day(2), [1], 0),
+    Offer { ..full(day(2), [1]), site_id: 2 },
+    full(day(3), [1]),
+    refresher(day(2), [1]),
+    full(day(2), [2]),
+  )
+
+  expect choice(person, [out_of_reach, full(day(34), [1, 2]), full(day(20), [1])]) == 1
+  expect choice(person, [out_of_reach, full(day(35), [1, 2]), full(day(20), [1])]) == 2
+}
+
+test "one short wait doesn't lead to another" {
+  offers = [full(day(2), [1]), full(day(12), [1, 2]), full(day(22), [1, 2, 3])]
+  person = with_gaps([missing(1), missing(2), missing(3)])
+  expect choice(person, offers) == 1 and choice(person, offers.reversed()) == 1
+}
+
+test "the 14 days may run past the last date that there is" {
+  offers = [full("9999-12-30", [1]), full("9999-12-31", [1, 2])]
+  expect choice(with_gaps([missing(1), missing(2)]), offers) == 1
 }

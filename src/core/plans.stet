@@ -283,20 +283,32 @@ pub spec fn Given.is_deserved(self, place: Proposal, plan: [Proposal]) -> Bool {
   }
 }
 
-spec fn Given.is_best(self, at: Int, turn: Turn, plan: [Proposal]) -> Bool {
-  opaque
+// Whether the class is available, and isn't too long a wait after another that is.
+spec fn Given.competes(self, at: Int, turn: Turn, plan: [Proposal]) -> Bool {
   if not @is_available(at, turn, plan) { return false }
-  (person, places) = (@people[turn.person], @places_of(turn.person, plan))
+  gap = @people[turn.person].gaps[turn.gap]
   every other in 0..@offers.size {
     if @is_available(other, turn, plan) {
-      choices.is_as_good(
-        @offers[at],
-        @offers[other],
-        person,
-        person.gaps[turn.gap],
-        places,
-        @window.by,
-      )
+      not choices.is_long_after(@offers[at], @offers[other], gap)
+    }
+  }
+}
+
+// Whether no available class has better timing, and none that competes is better at all.
+spec fn Given.is_best(self, at: Int, turn: Turn, plan: [Proposal]) -> Bool {
+  opaque
+  if not @competes(at, turn, plan) { return false }
+  (person, places) = (@people[turn.person], @places_of(turn.person, plan))
+  (gap, by) = (person.gaps[turn.gap], @window.by)
+  has_best_timing = every other in 0..@offers.size {
+    if @is_available(other, turn, plan) {
+      choices.lateness(@offers[at], gap, by) <= choices.lateness(@offers[other], gap, by)
+    }
+  }
+
+  has_best_timing and every other in 0..@offers.size {
+    if @competes(other, turn, plan) {
+      choices.is_as_good(@offers[at], @offers[other], person, gap, places, by)
     }
   }
 }

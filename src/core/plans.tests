@@ -1,9 +1,9 @@
 import random
-import ./samples { date, full, lapsing, missing, refresher, until, with_gaps }
+import ./samples { date, day, full, lapsing, missing, refresher, until, with_gaps }
 
 // Returns each proposal's person and offer.
-fn plan(people: [Person], offers: [Offer]) -> List<(Int, Int)> {
-  propose(people, offers, until("2027-06-30")).map(each => (Int(each.person), Int(each.offer)))
+fn plan(people: [Person], offers: [Offer], by: Str = "2027-06-30") -> List<(Int, Int)> {
+  propose(people, offers, until(by)).map(each => (Int(each.person), Int(each.offer)))
 }
 
 test "scarce seats go to the most urgent gaps" {
@@ -34,15 +34,41 @@ test "a gap that a shared course would close too late gets its own class" {
 }
 
 test "a day that's freed goes to an urgent gap, even if a less urgent one had the seat" {
-  ann = with_gaps([missing(1), missing(4), lapsing(2, "2027-04-01"), lapsing(3, "2027-04-01")])
+  ann = with_gaps([missing(1), missing(4), lapsing(2, "2027-03-20"), lapsing(3, "2027-03-20")])
   offers = [
-    full("2027-05-01", [1, 2, 3]),
+    full("2027-03-24", [1, 2, 3]),
     full("2027-03-10", [1, 2]),
     full("2027-03-11", [3]),
-    full("2027-05-01", [4]),
+    full("2027-03-24", [4]),
   ]
 
   expect plan([ann, with_gaps([lapsing(4, "2027-06-01")])], offers) == [(0, 1), (0, 2), (0, 3)]
+}
+
+test "someone who's lacking waits at most 14 days for a course that closes more" {
+  ann = with_gaps([missing(1), missing(2)])
+  singles: List<Offer> = [full(day(2), [1]), full(day(3), [2])]
+  by = day(each(0, 90))
+  expect plan([ann], singles + [full(day(17), [1, 2])], by) == [(0, 0), (0, 1)]
+  expect plan([ann], singles + [full(day(16), [1, 2])], by) == [(0, 2)]
+}
+
+test "the wait has no limit before the lapse, but has after it" {
+  in_time = with_gaps([lapsing(1, day(80)), lapsing(2, day(80))])
+  expect plan([in_time], [full(day(2), [1]), full(day(3), [2]), full(day(70), [1, 2])], day(90))
+    == [(0, 2)]
+
+  too_late = with_gaps([lapsing(1, day(10)), lapsing(2, day(10))])
+  expect plan([too_late], [full(day(20), [1]), full(day(21), [2]), full(day(60), [1, 2])], day(90))
+    == [(0, 0), (0, 1)]
+}
+
+// NOTES.md has an open question about this.
+test "a class that another gap needs closes this one too, however late it is" {
+  ann = with_gaps([missing(1), missing(2)])
+  offers = [full(day(2), [1]), full(day(300), [1, 2])]
+  expect plan([ann], offers, day(0)) == [(0, 1)]
+  expect plan([ann], offers, day(30)) == [(0, 0), (0, 1)]
 }
 
 test "there may be nobody, or nothing on offer" {
@@ -101,8 +127,8 @@ fn crowded(seed: u64) -> (List<Person>, List<Offer>) {
   })))
 
   offers = List.filled_by(12, _ => {
-    day = "2027-0{3 + rng.below(5)}-{1 + rng.below(2)}0"
-    offer = full(day, trainings.filter(_ => rng.below(5) < 2), 1 + rng.below(2))
+    on = "2027-0{3 + rng.below(5)}-{1 + rng.below(2)}0"
+    offer = full(on, trainings.filter(_ => rng.below(5) < 2), 1 + rng.below(2))
     Offer { ..offer, is_refresher: rng.below(4) == 0 }
   })
 

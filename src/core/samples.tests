@@ -8,32 +8,30 @@ pub fn date(text: Str) -> Date { Date.parse(text) else panic("a test's date is v
 
 pub fn until(by: Str) -> Window { Window { today: date("2027-03-01"), by: date(by) } }
 
+// The day that's this many days after today.
+pub fn day(number: Int) -> Text {
+  "{date("2027-03-01").plus_days(number) else panic("a test's date is near")}"
+}
+
 pub fn missing(training_id: Int) -> Standing {
   Standing { training_id, renewal_months: 12, held: none }
 }
 
-pub fn lapsing(training_id: Int, day: Str) -> Standing {
-  passed_on = date(day).plus_months(-12) else panic("a test's date is recent")
+pub fn lapsing(training_id: Int, on: Str) -> Standing {
+  passed_on = date(on).plus_months(-12) else panic("a test's date is recent")
   Standing {
     training_id,
     renewal_months: 12,
-    held: Qualification { passed_on, lapses_on: date(day) },
+    held: Qualification { passed_on, lapses_on: date(on) },
   }
 }
 
-pub fn full(day: Str, take training_ids: List<Int>, free_seats: Size = 1) -> Offer {
-  Offer {
-    class_id: 0,
-    day: date(day),
-    site_id: none,
-    is_refresher: false,
-    training_ids,
-    free_seats,
-  }
+pub fn full(on: Str, take training_ids: List<Int>, free_seats: Size = 1) -> Offer {
+  Offer { class_id: 0, day: date(on), site_id: none, is_refresher: false, training_ids, free_seats }
 }
 
-pub fn refresher(day: Str, take training_ids: List<Int>) -> Offer {
-  Offer { ..full(day, training_ids), is_refresher: true }
+pub fn refresher(on: Str, take training_ids: List<Int>) -> Offer {
+  Offer { ..full(on, training_ids), is_refresher: true }
 }
 
 pub fn with_gaps(take gaps: List<Standing>) -> Person {
