@@ -73,6 +73,11 @@ person with more gaps. Each gets the best class that still has a seat:
 3. Among those, the one that closes the most of that person's gaps.
 4. Among those, the earliest.
 
+A class more than 90 days before a gap's lapse is *too early* for it. That gap is no reason to propose
+or keep a place in the class, and isn't counted in step 3. If all its classes are too early, it's
+`no_class`. But a place that's booked by hand, or proposed for another gap, closes all that it can,
+however early or late it is, and those gaps get a second place only for better timing (step 1).
+
 A later choice can leave an earlier place with nothing to do, or needed only for a gap that's less
 urgent than another that wants the seat. Such places are taken back, and the gaps take another round
 of turns, until there are none.

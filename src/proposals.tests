@@ -1,6 +1,7 @@
 import keys { KeyChecks }
 import tasks
 import server/scenarios { Reply, TestClient, day, kill, start, wait }
+import ./core/samples
 import ./scenes {
   Company, add, add_course, admin, book, column, demand, fire, first_aid, hire, north, record_pass,
   schedule, set_up_company, south, with_server,
@@ -114,6 +115,21 @@ test "a refresher is proposed before the lapse, and the full course if it's miss
     wait(day)
     start([])
     expect proposed(ask(admin())) == ["Ann 2027-03-20 [1]"]
+  })
+}
+
+test "a class that's too early to be proposed can be booked by hand, and then closes the gap" {
+  with_server(() => {
+    company = first_aid_company()
+    (mia, ann) = (company.mia.client, hire("Ann", company.mia))
+    _ = record_pass(company.trainer, ann, 1, "2026-09-17")  // It lapses on day 200.
+    classes = [2, 109, 110, 150].map(number => schedule(1, samples.day(number), 5))
+    path = "/proposals?by={samples.day(300)}"
+    expect proposed(mia.post(path, "")) == ["Ann {samples.day(110)} [1]"]
+
+    expect book(mia, classes[0], ann) == 204
+    plan = mia.post(path, "")
+    expect proposed(plan) == [] and left_out(plan) == []
   })
 }
 

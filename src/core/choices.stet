@@ -99,11 +99,22 @@ fn Offer.timing(self, gap: Standing, by: Date) -> Timing {
   }
 }
 
-// Whether the class closes the gap with better timing than any that's already booked.
+// How many days before a lapse its renewal may be proposed.
+const max_days_early = 90
+
+pub fn Offer.is_too_early_for(self, gap: Standing) -> Bool {
+  claim result == is_too_early(self, gap)
+
+  lapse = gap.held?.lapses_on else return false
+  @day.day_number() + max_days_early < lapse.day_number()
+}
+
+// Whether the gap is a reason to take the class, which has to close it with better timing than any
+// that's already booked. One that's booked counts even if it's too early.
 pub fn Offer.helps(self, gap: Standing, booked: [Offer], by: Date) -> Bool {
   claim result == adds_to(self, gap, booked, by)
 
-  @closes(gap) and booked.all(other => {
+  @closes(gap) and not @is_too_early_for(gap) and booked.all(other => {
     not other.closes(gap) or Int(@timing(gap, by)) < Int(other.timing(gap, by))
   })
 }
@@ -274,6 +285,10 @@ pub fn best_offer(
 
 spec fn days_from(first: Date, last: Date) -> Int { last.day_number() - first.day_number() }
 
+pub spec fn is_too_early(offer: Offer, gap: Standing) -> Bool {
+  gap.held?.lapses_on is some(lapse) and days_from(offer.day, lapse) > 90
+}
+
 // The lower, the better a class's day is for the gap.
 pub spec fn lateness(offer: Offer, gap: Standing, by: Date) -> Int {
   is_in_time = not gap.is_lacking_on(offer.day)
@@ -282,9 +297,9 @@ pub spec fn lateness(offer: Offer, gap: Standing, by: Date) -> Int {
   if offer.day <= by { 2 } else { 3 }
 }
 
-// Whether the class closes the gap, and none of `booked` does that as well.
+// Whether the class closes the gap and isn't too early, and none of `booked` closes it as well.
 pub spec fn adds_to(offer: Offer, gap: Standing, booked: [Offer], by: Date) -> Bool {
-  offer.closes(gap) and every other in booked {
+  offer.closes(gap) and not is_too_early(offer, gap) and every other in booked {
     if other.closes(gap) { lateness(offer, gap, by) < lateness(other, gap, by) }
   }
 }

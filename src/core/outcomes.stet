@@ -108,7 +108,10 @@ fn reason_for(
 
   has_class = shortlists.get(choices.kind_of(gap, today)) is some(listed)
     and listed.any(position => {
-      offers[position].is_open_to(person.site_id, today) and offers[position].closes(gap)
+      offer = offers[position]
+      offer.is_open_to(person.site_id, today)
+        and offer.closes(gap)
+        and not offer.is_too_early_for(gap)
     })
 
   if has_class { :no_seat } else { :no_class }
@@ -157,6 +160,7 @@ spec fn would_do(offer: Offer, person: Person, gap: Standing, today: Date) -> Bo
   offer.day > today
     and (offer.site_id is none or offer.site_id == person.site_id)
     and offer.closes(gap)
+    and not choices.is_too_early(offer, gap)
 }
 
 spec fn is_left_out(

@@ -45,7 +45,8 @@ pub fn propose(people: [Person], offers: [Offer], window: Window) -> List<Propos
   spec given = Given { people, offers, window }
   claim given.is_possible(result)
 
-  // No gap is left while a free seat would close it, or would close it with better timing.
+  // No gap is left while a free seat would close it, or would close it with better timing. Here
+  // and below, a class that's too early for a gap is no reason to give or keep a place.
   claim every turn: Turn { given.is_settled(turn, result) }
 
   // In the finished plan, each place does something for a gap that the person's other places don't,
@@ -265,8 +266,8 @@ pub spec fn Given.is_settled(self, turn: Turn, plan: [Proposal]) -> Bool {
   every at in 0..@offers.size { not @is_available(at, turn, plan) }
 }
 
-// Whether some gap of the person would be worse off without this place, and no gap that the class
-// would help is more urgent than that one.
+// Whether some gap that it isn't too early for would be worse off without this place, and no gap
+// that the class would help is more urgent than that one.
 pub spec fn Given.is_deserved(self, place: Proposal, plan: [Proposal]) -> Bool {
   opaque
   person = @people.get(place.person) else return false
