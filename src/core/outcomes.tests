@@ -63,3 +63,26 @@ test "an early place whose pass wouldn't last is followed by one that would" {
   expect plan_for([ann], [full(day(150), [1])], until(day(300))).proposals.size == 0
   expect plan_for([ann], [full(day(150), [1])], until(day(400))).proposals.size == 1
 }
+
+test "a seat that's freed goes to whichever of two equally urgent people has more gaps" {
+  (first_aid, fire, lifting, ladders) = (1, 2, 3, 4)
+  gaps: List<List<Standing>> = [
+    [missing(first_aid), lapsing(fire, day(20)), lapsing(lifting, day(20))],
+    [missing(lifting)],
+    [missing(lifting), missing(ladders)],
+  ]
+
+  (ann, bo, cy) = (0, 1, 2)
+  people = [ann, bo, cy].map(id => Person { ..with_gaps(gaps[id]), employee_id: id })
+  offers = [
+    full(day(15), [first_aid, fire]),
+    refresher(day(16), [lifting]),
+    full(day(25), [first_aid, fire, lifting]),
+  ]
+
+  plan = plan_for(people, offers, until(day(60)))
+  expect plan.proposals.map(place => (place.employee_id, place.day))
+    == [(ann, date(day(15))), (ann, date(day(16))), (cy, date(day(25)))]
+  expect plan.unplaced.map(gap => (gap.employee_id, gap.training_id, gap.reason))
+    == [(bo, lifting, :no_seat), (cy, ladders, :no_class)]
+}

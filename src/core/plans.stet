@@ -58,11 +58,21 @@ pub fn propose(people: [Person], offers: [Offer], window: Window) -> List<Propos
     result == first or any each in first { not given.is_deserved(each, first) }
   }
 
+  // However many rounds it took, each place was given in its turn, and was then the best left.
+  claim any history: History { given.leads_to(history, result) }
+
   var plan = share_out(people, offers, window, [])
+  spec var history = History { plans: [[], plan] }
+  prove given.is_round([], [], plan)
   loop {
+    invariant given.leads_to(history, plan)
+
     kept = reviews.without_undeserved(people, offers, window, plan)
     if kept.size == plan.size { return plan }
+    spec before = plan
     plan = share_out(people, offers, window, kept)
+    prove given.is_round(before, kept, plan)
+    spec history = History { plans: history.plans + [plan] }
   }
 }
 
@@ -320,6 +330,33 @@ spec fn Given.is_fair(self, next: Proposal, earlier: [Proposal]) -> Bool {
   @is_best(next.offer, turn, earlier) and every other: Turn {
     if is_ahead(other, turn, @people) { @is_settled(other, earlier) }
   }
+}
+
+// Whether one round can lead from `before` to `after`. It takes back only places that aren't
+// deserved, which leaves `kept`, and each place that it adds is fair when it's added.
+spec fn Given.is_round(self, before: [Proposal], kept: [Proposal], after: [Proposal]) -> Bool {
+  opaque
+  if not (@is_possible(after) and kept.size <= after.size and after[..kept.size] == kept) {
+    return false
+  }
+
+  (every each in kept { before.has(each) })
+    and (every each in before { kept.has(each) or not @is_deserved(each, before) })
+    and every k in kept.size..after.size { @is_fair(after[k], after[..k]) }
+}
+
+// The plan as it was at the start, and after each round.
+spec data History { plans: List<List<Proposal>> }
+
+// Whether it starts with no places, and goes a round at a time to `last`.
+spec fn Given.leads_to(self, history: History, last: [Proposal]) -> Bool {
+  plans = history.plans
+  plans.size > 0
+    and plans[0].is_empty()
+    and plans[plans.size - 1] == last
+    and every i in 1..plans.size {
+      any kept: [Proposal] { @is_round(plans[i - 1], kept, plans[i]) }
+    }
 }
 
 // ## Lemmas

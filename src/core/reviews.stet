@@ -15,7 +15,8 @@ pub fn without_undeserved(
   claim given.is_possible(result)
   claim (result.size == plan.size) == every each in plan { given.is_deserved(each, plan) }
 
-  // No place that's deserved is taken back.
+  // No place is added or changed, and none that's deserved is taken back.
+  claim every each in result { plan.has(each) }
   claim every each in plan { result.has(each) or not given.is_deserved(each, plan) }
 
   placed = plans.with_places(people, offers, window, plan)
