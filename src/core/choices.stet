@@ -225,9 +225,6 @@ pub spec fn indexes(shortlists: Shortlists, offers: [Offer]) -> Bool {
     }
 }
 
-// How many days longer someone who's lacking may wait, for a course that closes more gaps.
-const max_extra_wait = 14
-
 // Returns the position of the best offer, and of the first if several are as good.
 pub fn best_offer(
   offers: [Offer],
@@ -271,13 +268,44 @@ pub fn best_offer(
   if person.is_content(gap, window) { return none }
   listed = try shortlists.get(kind_of(gap, window.today))
   suitable = listed.filter(at => offers[at].suits(person, gap, window))
-  earliest = try suitable.min_by(at => offers[at].day)
-  last_day = offers[earliest].day.day_number() + max_extra_wait
-  competing = suitable.filter(at => {
-    not gap.is_lacking_on(offers[at].day) or offers[at].day.day_number() <= last_day
-  })
+  prove every at, offer in offers { suitable.has(at) == can_take(offer, person, gap, window) }
+  competing = soon_enough(suitable, offers, gap)
+  prove every at, offer in offers {
+    competing.has(at) == competes(offer, offers, person, gap, window)
+  }
+
+  prove every at in suitable {
+    any other in competing {
+      lateness(offers[other], gap, window.by) <= lateness(offers[at], gap, window.by)
+    }
+  }
 
   competing.min_by(at => offers[at].rank(person, gap, window.by))
+}
+
+// How many days longer someone who's lacking may wait, for a course that closes more gaps.
+const max_extra_wait = 14
+
+// Leaves out the candidates that would be too long a wait. They're positions in `offers`.
+fn soon_enough(candidates: [Size], offers: [Offer], gap: Standing) -> List<Size> {
+  proved require every at in candidates { at < offers.size }
+  claim every at: Size {
+    result.has(at)
+      == (candidates.has(at)
+        and every other in candidates { not is_long_after(offers[at], offers[other], gap) })
+  }
+
+  // One is only left out for an earlier one that stays, so timing still comes first.
+  claim every at in candidates {
+    result.has(at) or any other in result {
+      gap.is_lacking_on(offers[other].day) and offers[other].day < offers[at].day
+    }
+  }
+
+  late_days = candidates.map(at => offers[at].day).filter(day => gap.is_lacking_on(day))
+  earliest = late_days.min() else return candidates
+  last_day = earliest.day_number() + max_extra_wait
+  candidates.filter(at => offers[at].day.day_number() <= last_day)
 }
 
 // ## The claims' terms
