@@ -17,6 +17,7 @@ from harness import PORTS, TODAY, add, call, sql, two_servers
 EMPLOYEES = int(os.environ.get("EMPLOYEES", 5000))
 TRAININGS, SITES, JOBS, DUTIES, MANAGERS = 30, 8, 20, 10, 16
 BY = TODAY + datetime.timedelta(90)
+DISTANT_BY = TODAY + datetime.timedelta(365)  # Many classes are too early for the gaps that this adds.
 rng = random.Random(1)
 
 
@@ -79,7 +80,7 @@ def months_after(day, months):
 Gap = collections.namedtuple("Gap", "lapse months")  # `lapse` is None if they were never qualified.
 
 
-def model_gaps(person, requirements, courses):
+def model_gaps(person, requirements, courses, by):
     """Returns a Gap for each training that the person will lack."""
     periods = collections.defaultdict(list)
     for rule in requirements:
@@ -93,7 +94,7 @@ def model_gaps(person, requirements, courses):
             counts = not courses[at]["is_refresher"] or (lapse and day < lapse)
             if counts and training in courses[at]["training_ids"]:
                 lapse = months_after(day, min(months))
-        if lapse is None or lapse <= BY:
+        if lapse is None or lapse <= by:
             gaps[training] = Gap(lapse, min(months))
     return gaps
 
@@ -126,6 +127,10 @@ def check_plan(plan, confirmed, gaps, people, courses, classes):
             return not course["is_refresher"]
         return months_after(offer["day"], gap.months) > gap.lapse
 
+    def is_for(offer, who, training):
+        lapse = gaps[who][training].lapse
+        return closes(offer, who, training) and (lapse is None or (lapse - offer["day"]).days <= 90)
+
     def is_open(offer, who):
         return offer["site_id"] in (None, people[who]["site_id"])
 
@@ -135,7 +140,9 @@ def check_plan(plan, confirmed, gaps, people, courses, classes):
         closed = sorted(training for training in gaps[who] if closes(offer, who, training))
         assert closed and closed == sorted(place["closes"]), place
         assert is_open(offer, who) and place["day"] == str(offer["day"]), place
-        least_urgent[offer["id"]] = max(least_urgent[offer["id"]], min(urgency(gaps[who][each]) for each in closed))
+        reasons = [gaps[who][each] for each in closed if is_for(offer, who, each)]
+        assert reasons, place
+        least_urgent[offer["id"]] = max(least_urgent[offer["id"]], min(map(urgency, reasons)))
 
     held, taken = collections.defaultdict(list), collections.Counter()
     for place in confirmed + plan["proposals"]:
@@ -151,7 +158,7 @@ def check_plan(plan, confirmed, gaps, people, courses, classes):
         for training, gap in own.items():
             if any(closes(offer, who, training) for offer in held[who]):
                 continue
-            would_do = [offer for offer in offers_in[training] if is_open(offer, who) and closes(offer, who, training)]
+            would_do = [offer for offer in offers_in[training] if is_open(offer, who) and is_for(offer, who, training)]
             unplaced.append((who, training, "no_seat" if would_do else "no_class"))
 
             # Each of those is on a day that's taken, or is full of gaps that are as urgent.
@@ -174,7 +181,7 @@ def check_capacities(places, classes):
 
 def run():
     managers, requirements, courses, classes, people = set_up()
-    gaps = {person["id"]: model_gaps(person, requirements, courses) for person in people}
+    gaps = {person["id"]: model_gaps(person, requirements, courses, BY) for person in people}
     check_report(timed("GET", f"/gaps?by={BY}")["employees"], gaps)
 
     tokens = [call("POST", f"/accounts/{manager}/token")["token"] for manager in managers]
@@ -190,6 +197,11 @@ def run():
     for place in confirmed:
         call("PUT", f"/classes/{place['class_id']}/places/{place['employee_id']}")
     plan = timed("POST", f"/proposals?by={BY}")
+    check_plan(plan, confirmed, gaps, people, courses, classes)
+    check_capacities(confirmed + plan["proposals"], classes)
+
+    gaps = {person["id"]: model_gaps(person, requirements, courses, DISTANT_BY) for person in people}
+    plan = timed("POST", f"/proposals?by={DISTANT_BY}")
     check_plan(plan, confirmed, gaps, people, courses, classes)
     check_capacities(confirmed + plan["proposals"], classes)
     for path in ["/employees", "/classes", "/places", "/employees/1/training", "/gaps?by=9999-12-31"]:
