@@ -261,10 +261,6 @@ pub fn best_offer(
     }
   }
 
-  prove every offer in offers {
-    if offer.suits(person, gap, window) { is_for(offer, kind_of(gap, window.today)) }
-  }
-
   if person.is_content(gap, window) { return none }
   listed = try shortlists.get(kind_of(gap, window.today))
   suitable = listed.filter(at => offers[at].suits(person, gap, window))

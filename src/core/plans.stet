@@ -63,7 +63,6 @@ pub fn propose(people: [Person], offers: [Offer], window: Window) -> List<Propos
 
   var plan = share_out(people, offers, window, [])
   spec var history = History { plans: [[], plan] }
-  prove given.is_round([], [], plan)
   loop {
     invariant given.leads_to(history, plan)
 

@@ -29,6 +29,8 @@ pub fn without_undeserved(
     }
 
     invariant every one in kept { plan[..done].has(one) }
+
+    // Nothing is taken back until an undeserved place is met, and the first of those always is.
     invariant kept.size <= done
       and (kept.size == done) == every one in plan[..done] { given.is_deserved(one, plan) }
     invariant if kept.size == done { losers.is_empty() }
