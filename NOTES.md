@@ -70,4 +70,5 @@ The rest:
 - A team is a manager's direct reports only.
 - Revoking a token doesn't wait for a transaction that has already begun, so a plan may still finish.
 - `ADMIN_TOKEN` can only be revoked by changing the setting.
+- A route that reads no query string ignores one. A body over 64 KiB is 413 on any route.
 - A name has at most 200 characters, a renewal period 1,200 months, and a class 100,000 seats.

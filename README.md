@@ -63,6 +63,10 @@ A route that reads a query string refuses a name that it doesn't take, with 400 
 `field`. `POST /proposals` refuses with 400 any body but an empty one or `{}`, and so does a `GET` of
 gaps, of an employee's training or of places.
 
+Today is UTC's. No history of jobs is kept, so today's renewal period judges old refreshers. A new
+duty with a stricter period can make an old refresher late, and dropping the duty makes it count
+again: someone who was `lapsed` is then `current`, with no new pass.
+
 ## How places are chosen
 Gaps take turns: first those who were never qualified, then the earliest lapse, and among equals the
 person with more gaps. Each gets the best class that still has a seat:
@@ -85,7 +89,7 @@ of turns, until there are none.
 This is greedy, so it may not close the greatest possible number of gaps. An urgent gap takes its
 best class even if another would do, and that seat or day was a later gap's only way to avoid a
 lapse. On four cores, a plan for 20,000 employees with 600,000 passes and 2,000 classes took 4 s, and
-one for 50,000 took 12 s.
+one for 50,000 took 7 s to 17 s, the longer for a more distant `by`.
 
 ## What's proved, and what's tested
 ### Proved
@@ -109,20 +113,27 @@ Plans:
 - No class gets more people than its free seats, and nobody gets two classes on one day. Each place
   is after today, is open to the person's site, and closes a gap of theirs.
 - No gap is left while a free seat would close it, or would close it with better timing. The seat
-  has to be in a class after today, open to the person's site, on a day that they have free.
-- Each proposed place closes some gap with better timing than the person's other places do, and no
-  gap in the plan that's more urgent than that one is left wanting the class. Such a place is
-  *deserved*.
-- In each round, no place is given for a gap while one that's ahead of it in the order above could
-  still get one, and each place is the best that was left for its gap, by the four steps above. A
-  round doesn't take back a place that's deserved, and if all of the first round's are, it's the plan.
+  has to be in a class after today, open to the person's site, on a day that they have free, and not
+  too early for the gap.
+- Each proposed place closes some gap that it isn't too early for, with better timing than the
+  person's other places do, and no gap in the plan that's more urgent than that one is left wanting
+  the class. Such a place is *deserved*.
+- However many rounds it takes, each place in the finished plan was given in its turn: no gap that's
+  ahead of it in the order above could still get one. It was then the best that was left for its gap,
+  by the four steps above. A round doesn't take back a place that's deserved, and if all of the first
+  round's are, it's the plan.
+- The class that's chosen for a gap never leaves it open over 14 days longer than another that was
+  available at its turn. That's about the choice: the place can still be taken back, if another gap
+  needs a later class that closes both with the same timing (see NOTES.md).
 - Each place's `closes` has just the gaps that its class closes. `unplaced` has just the gaps that no
-  place closes, old or new. `no_class` means that no class after today, open to their site, would
-  close it. `no_seat` means that some would, but each is full or on a day when they have another.
+  place closes, old or new. `no_class` means that no class after today, open to their site and not too
+  early, would close it. `no_seat` means that some would, but each is full or on a day when they have
+  another.
 
 The proofs stop at those functions. They don't cover a call that panics or runs out of time or
 memory, and don't say that a plan closes as many gaps as it could.
-That the rounds end is only tested.
+That the rounds end is only tested, and so is which goes first of two gaps or classes that tie.
+src/core/model.tests compares 3,000 small plans, of one round or several, with a slow model.
 
 ### Checked by the database at every commit
 No class has more places than its capacity, and nobody has two on one day.

@@ -40,7 +40,8 @@ fn turns_by_urgency(people: [Person]) -> List<Turn> {
 
 // A class that's given for one gap can make an earlier one needless. So this takes back each place
 // that's no longer deserved and shares out the seats again, until there's none to take back. Each
-// round either shortens the plan, or helps a gap that's more urgent than any that it sets back.
+// round either drops a needless place, which sets back only gaps that it was too early for, or
+// helps a gap that's more urgent than any that it sets back.
 pub fn propose(people: [Person], offers: [Offer], window: Window) -> List<Proposal> {
   spec given = Given { people, offers, window }
   claim given.is_possible(result)
