@@ -1,25 +1,26 @@
 # Notes
 
 ## Open questions
-- **Should a gap keep its early class when another gap's much later one would close it too?** It
-  doesn't, since a gap gets a second place only for better timing. Say Ann has never had first aid or
-  fire, first aid is on day 2, and fire is only taught with first aid, on day 300. With no `by` the two
-  have the same timing, so day 2 is chosen and then taken back, and she waits 300 days for both. A `by`
-  between the two days gets her both. The other way is to count a wait that's over 14 days shorter as
-  better timing, which uses a second seat.
-- **Does a class close a gap if its pass runs out before `by`?** Yes, if it puts the lapse off at
-  all. So with a `by` more than a period away, someone can still be lacking on `by` though they aren't
-  `unplaced`. The other way is to list them as unplaced, or to plan several renewals.
+- **When a refresher that was demanded rests on one that wasn't, which period judges the first?** The
+  one demanded on the second's day, which is taken as "the day being judged". Say Ann passed the full
+  course 50 months ago and a refresher 30 months ago, both as a clerk, and another 10 months ago as a
+  driver (36 months). Today she becomes a warden (12). Judging the first by today's 12 months would
+  make the second late too, which rule 14 forbids. So the second still counts. In the same way, one
+  that was taken while she was lacking never comes to count because of a later move.
 
 ## Rules that must always hold
-1. Everything that my job, site and duties demand is listed, once, with the strictest renewal
-   period, and nothing else is.
+1. Everything that my posts demand on any day from today through `by` is listed, once, and nothing
+   else is. Its renewal period is the strictest of my post on `due_on`, or with no `due_on`, on the
+   last of those days that demands it.
 2. Nobody is shown as qualified on a day that their passes don't cover.
-3. A refresher counts only if it was taken before the earlier qualification lapsed.
+3. A refresher counts only if it was taken before the earlier qualification lapsed, by the period
+   that the post held on its own day demands. If that post doesn't demand the training, it goes by the
+   period of the day being judged.
 4. A class never has more places, proposed and confirmed together, than its capacity.
 5. Every proposed place is needed for a gap that it isn't too early for: it does something for that
    gap that the person's other places don't. A class is *too early* for a gap if it's more than 90 days
-   before the lapse. Nobody is proposed two classes on one day.
+   before the lapse, and an `upcoming` gap lapses on its `due_on`. Nobody is proposed two classes on
+   one day.
 6. A manager sees and changes only their own team, and only trainers and administrators record
    passes.
 7. No gap is left while a free seat would close it, or while the same plan gives that seat to a less
@@ -32,6 +33,11 @@
     however many rounds the plan took.
 12. A request that's refused changes nothing, and no part of my question about gaps or proposals is
     silently ignored.
+13. What a report says of a later day is what it will say when that day comes, if nothing is changed
+    meanwhile: `due_on` is the first day on which the person will be shown as lacking.
+14. A move never changes whether an earlier refresher counted, if the training was demanded when it
+    was taken.
+15. Nobody is proposed a class at a site where they won't be on its day.
 
 ## Other rules
 The owner has decided these:
@@ -39,8 +45,8 @@ The owner has decided these:
 - A proposal holds its seat. So the team that asks first gets it, until an administrator asks for the
   whole company.
 - An urgent gap isn't moved to a later class to make room for another.
-- Today's renewal period judges old refreshers. A new duty with a stricter period can make one late,
-  and dropping the duty makes it count again.
+- A gap doesn't keep its early class when another gap's much later one closes it with the same timing.
+- A class can close a gap though its pass runs out before `by`.
 - Waiting behind a plan is acceptable. A change to a class or a place waits for any plan that's
   running, and so does a leaver. If more than about 14 are waiting on one server (`SQL_POOL` less two),
   its other requests wait too.
@@ -59,14 +65,18 @@ The rest:
   is. The gap gets a second only if that one's timing is better, as when it prevents a lapse that the
   first wouldn't. Only the next renewal is planned, however far off `by` is.
 - Today's classes aren't proposed, but places in them are kept and can still be booked.
-- Proposals stay as they are until someone asks again, even if a pass, a job or a site changes. One
-  that was given up may then come back.
+- Proposals stay as they are until someone asks again, even if a pass, a post or a move changes. One
+  that was given up may then come back. A confirmed place stays, and still closes its gap, even if a
+  move takes the person to another site.
+- A person's list is in order of lapse. So a `current` training that stops being demanded before it
+  lapses can come ahead of a gap.
+- A training that's lacked, then not, and then lacked again by `by` is one gap, due on the first day.
 - A booking by hand may be at any site and in any course, whether or not it closes a gap.
 - A past class can still be canceled, and a past place given up. Neither changes any pass.
 - A course can't be changed, and a class can't be moved. To change a requirement, add the new one
   and delete the old.
-- An inactive employee keeps their passes, loses their places from today on, and is in no report of
-  gaps or plan.
+- An inactive employee keeps their passes and moves, and can be given more. They lose their places
+  from today on, and are in no report of gaps or plan.
 - A team is a manager's direct reports only.
 - Revoking a token doesn't wait for a transaction that has already begun, so a plan may still finish.
 - `ADMIN_TOKEN` can only be revoked by changing the setting.
