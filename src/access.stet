@@ -176,6 +176,24 @@ pub fn People.duties(self) -> sql.Rows<HeldDuties> {
 
 pub fn held_duties_to_edit(_: Admin) -> Editable<HeldDuties> { HeldDuties.rows() }
 
+pub type Moves {}
+Moves is tables.Shared { name = "move" }
+
+pub fn People.moves(self) -> sql.Rows<Moves> {
+  Moves.rows().where("employee_id in (select employee.id from {@rows})").read_only()
+}
+
+pub fn moves_to_edit(_: Admin) -> Editable<Moves> { Moves.rows() }
+
+pub type MoveDuties {}
+MoveDuties is tables.Shared { name = "move_duty" }
+
+pub fn People.move_duties(self) -> sql.Rows<MoveDuties> {
+  MoveDuties.rows().where("move_id in (select move.id from {@moves()})").read_only()
+}
+
+pub fn move_duties_to_edit(_: Admin) -> Editable<MoveDuties> { MoveDuties.rows() }
+
 pub type Passes {}
 Passes is tables.Shared { name = "pass" }
 

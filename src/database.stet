@@ -125,5 +125,22 @@ pub Migrations is db.Schema {
         insert into planning_turn values (1, 0)
         """,
     ),
+    // From here on, `employee` and `employee_duty` have the post that's held before the first move.
+    db.step(
+      "create_move",
+      """
+        create table move (
+          id bigserial primary key,
+          employee_id bigint not null references employee,
+          day date not null,
+          job_id bigint not null references job,
+          site_id bigint not null references site,
+          constraint one_move_a_day unique (employee_id, day));
+        create table move_duty (
+          move_id bigint not null references move on delete cascade,
+          duty_id bigint not null references duty,
+          primary key (move_id, duty_id))
+        """,
+    ),
   ]
 }

@@ -19,6 +19,7 @@ import ./courses
 import ./database
 import ./employees
 import ./gaps
+import ./moves
 import ./passes
 import ./places
 import ./proposals
@@ -30,6 +31,7 @@ fn add_routes(edit router: access.Router) {
   requirements.add_routes(edit router)
   courses.add_routes(edit router)
   employees.add_routes(edit router)
+  moves.add_routes(edit router)
   passes.add_routes(edit router)
   gaps.add_routes(edit router)
   classes.add_routes(edit router)

@@ -24,6 +24,7 @@ fn set_up_team(name: Str) -> Customer {
   (manager, trainer) = (add_user(name, "manager"), add_user("trainer", "trainer").client)
   (first, second) = (hire("{name} one", manager), hire("{name} two", manager))
   _ = record_pass(trainer, first, 1, "2026-01-01")
+  _ = scenes.move_on(first, "2027-02-01", scenes.clerk, [scenes.warden])
   class = schedule(1, "2027-03-10", 2)
   _ = manager.client.post("/proposals", "")
   _ = book(manager.client, class, second)
@@ -33,6 +34,7 @@ fn set_up_team(name: Str) -> Customer {
     staff: [admin(), trainer],
     staff_only: [
       "/accounts/*",
+      "/moves/*",
       "/passes/*",
       "POST PATCH /employees/*",
       "PATCH DELETE /classes/:id",

@@ -63,9 +63,37 @@ pub fn set_up_company() -> Company {
   }
 }
 
-pub fn hire(name: Str, manager: User, site_id: Int = north, duty_ids: List<Int> = []) -> Int {
-  body = json.object().put("name", name).put("job_id", driver).put("site_id", site_id)
+pub fn hire(
+  name: Str,
+  manager: User,
+  site_id: Int = north,
+  duty_ids: List<Int> = [],
+  job_id: Int = driver,
+) -> Int {
+  body = json.object().put("name", name).put("job_id", job_id).put("site_id", site_id)
   add("/employees", body.put("duty_ids", duty_ids).put("manager_id", manager.id).finish())
+}
+
+pub fn send_move(
+  client: TestClient,
+  employee_id: Int,
+  day: Str,
+  job_id: Int,
+  duty_ids: List<Int> = [],
+  site_id: Int = north,
+) -> Reply {
+  body = json.object().put("day", day).put("job_id", job_id).put("site_id", site_id)
+  client.post("/employees/{employee_id}/moves", body.put("duty_ids", duty_ids).finish())
+}
+
+pub fn move_on(
+  employee_id: Int,
+  day: Str,
+  job_id: Int,
+  duty_ids: List<Int> = [],
+  site_id: Int = north,
+) -> Int {
+  send_move(admin(), employee_id, day, job_id, duty_ids, site_id).int_at("id")
 }
 
 pub fn add_course(name: Str, training_ids: List<Int>, is_refresher: Bool = false) -> Int {
