@@ -4,7 +4,7 @@ import time { Date }
 import server/db { Tx }
 import ./access { People }
 import ./catalog { Entry }
-import ./core/needs { Profile, Requirement }
+import ./core/needs { Post, Requirement }
 import ./core/qualifications { Pass }
 import ./core/standings { Credit, Standing }
 import ./employees { Employee }
@@ -20,8 +20,8 @@ pub fn load(edit tx: Tx, people: People) -> List<Record> {
 
 // Like `load`, for the active employees who are lacking on the day `by`, and with only their gaps.
 pub fn load_lacking(edit tx: Tx, people: People, by: Date) -> List<Record> {
-  var found = load_with(edit tx, people.where("is_active"), (profile, requirements, credits) => {
-    standings.gaps_of(profile, requirements, credits, by)
+  var found = load_with(edit tx, people.where("is_active"), (post, requirements, credits) => {
+    standings.gaps_of(post, requirements, credits, by)
   })
 
   found.retain(record => not record.standings.is_empty())
@@ -31,14 +31,14 @@ pub fn load_lacking(edit tx: Tx, people: People, by: Date) -> List<Record> {
 fn load_with(
   edit tx: Tx,
   people: People,
-  assess: fn(Profile, [Requirement], [Credit]) -> List<Standing>,
+  assess: fn(Post, [Requirement], [Credit]) -> List<Standing>,
 ) -> List<Record> {
   requirements = tx.all<Requirement>("select * from {access.requirements()}")
   credits = load_credits(edit tx, people)
   tx.all<Employee>("select * from {employees.rows(people)} order by id").map(employee => {
     Employee { id, job_id, site_id, duty_ids, .. } = employee
     own = credits.get(id) else []
-    Record { employee, standings: assess(Profile { job_id, site_id, duty_ids }, requirements, own) }
+    Record { employee, standings: assess(Post { job_id, site_id, duty_ids }, requirements, own) }
   })
 }
 

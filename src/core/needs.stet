@@ -4,7 +4,7 @@ import sql { Row }
 // A renewal period. Where it's optional, none means that a pass is good for life.
 pub type Months = Int where 1 <= it <= 1200
 
-pub data Profile { job_id: Int, site_id: Int, duty_ids: List<Int> }
+pub data Post { job_id: Int, site_id: Int, duty_ids: List<Int> }
 
 // This applies to whoever meets every condition that it has, so one with none applies to everyone.
 pub data Requirement {
@@ -19,10 +19,10 @@ pub Requirement is Row
 
 pub data Need { training_id: Int, renewal_months: Months? }
 
-fn Requirement.applies_to(self, profile: Profile) -> Bool {
-  if @job_id is some(job_id) and job_id != profile.job_id { return false }
-  if @site_id is some(site_id) and site_id != profile.site_id { return false }
-  if @duty_id is some(duty_id) and not profile.duty_ids.has(duty_id) { return false }
+fn Requirement.applies_to(self, post: Post) -> Bool {
+  if @job_id is some(job_id) and job_id != post.job_id { return false }
+  if @site_id is some(site_id) and site_id != post.site_id { return false }
+  if @duty_id is some(duty_id) and not post.duty_ids.has(duty_id) { return false }
   true
 }
 
@@ -30,7 +30,7 @@ fn stricter(a: Months?, b: Months?) -> Months? {
   if a is some(first) and b is some(second) { min(first, second) } else { a else b }
 }
 
-pub fn needs_of(profile: Profile, requirements: [Requirement]) -> List<Need> {
+pub fn needs_of(post: Post, requirements: [Requirement]) -> List<Need> {
   // No training is listed twice.
   claim every i in 0..result.size {
     every j in 0..i { result[i].training_id != result[j].training_id }
@@ -38,19 +38,19 @@ pub fn needs_of(profile: Profile, requirements: [Requirement]) -> List<Need> {
 
   // Whatever is demanded is listed, and nobody gets longer to renew than any demand allows.
   claim every requirement in requirements {
-    if demands(requirement, profile) {
+    if demands(requirement, post) {
       any need in result { honors(need, requirement) }
     }
   }
 
   // Nothing else is listed, and no period is made up.
   claim every need in result {
-    any requirement in requirements { demands(requirement, profile) and copies(need, requirement) }
+    any requirement in requirements { demands(requirement, post) and copies(need, requirement) }
   }
 
   var needs = List<Need>()
   for requirement in requirements {
-    if not requirement.applies_to(profile) { continue }
+    if not requirement.applies_to(post) { continue }
     Requirement { training_id, renewal_months, .. } = requirement
     if needs.find_where(need => need.training_id == training_id) is some(at) {
       needs[at].renewal_months = stricter(needs[at].renewal_months, renewal_months)
@@ -64,10 +64,10 @@ pub fn needs_of(profile: Profile, requirements: [Requirement]) -> List<Need> {
 
 // ## The claims' terms
 
-spec fn demands(requirement: Requirement, profile: Profile) -> Bool {
-  (requirement.job_id is none or requirement.job_id == profile.job_id)
-    and (requirement.site_id is none or requirement.site_id == profile.site_id)
-    and (requirement.duty_id is none or any id in profile.duty_ids { requirement.duty_id == id })
+spec fn demands(requirement: Requirement, post: Post) -> Bool {
+  (requirement.job_id is none or requirement.job_id == post.job_id)
+    and (requirement.site_id is none or requirement.site_id == post.site_id)
+    and (requirement.duty_id is none or any id in post.duty_ids { requirement.duty_id == id })
 }
 
 spec fn honors(need: Need, requirement: Requirement) -> Bool {

@@ -1,5 +1,5 @@
 const first_aid = 1
-const driver = Profile { job_id: 10, site_id: 20, duty_ids: [30, 31] }
+const driver = Post { job_id: 10, site_id: 20, duty_ids: [30, 31] }
 
 fn for_duty(duty_id: Int, renewal_months: Months?) -> Requirement {
   Requirement { training_id: first_aid, duty_id, renewal_months }

@@ -1,7 +1,7 @@
 // Where a person stands with each training that they need.
 import json { Json }
 import time { Date }
-import ./needs { Months, Need, Profile, Requirement }
+import ./needs { Months, Need, Post, Requirement }
 import ./qualifications { Pass, Qualification }
 
 // A pass in a course gives one of these for each training that the course satisfies.
@@ -57,12 +57,8 @@ pub proof fn urgency_is_right(a: Standing, b: Standing) {
 }
 
 // Where a person stands with each training that they need, most urgent first.
-pub fn standings_of(
-  profile: Profile,
-  requirements: [Requirement],
-  credits: [Credit],
-) -> List<Standing> {
-  claim if needs.needs_of(profile, requirements) returns needed {
+pub fn standings_of(post: Post, requirements: [Requirement], credits: [Credit]) -> List<Standing> {
+  claim if needs.needs_of(post, requirements) returns needed {
     is_permutation(result.map(each => need_of(each)), needed)
   }
 
@@ -70,20 +66,20 @@ pub fn standings_of(
   claim every standing in result { follows_from(standing, credits) }
   claim is_by_urgency(result)
 
-  var found = needs.needs_of(profile, requirements).map(need => standing_with(need, credits))
+  var found = needs.needs_of(post, requirements).map(need => standing_with(need, credits))
   found.sort_by(standing => (standing.urgency(), standing.training_id))
   found
 }
 
 // Like `standings_of`, with only those that they lack now or will by the day `by`.
 pub fn gaps_of(
-  profile: Profile,
+  post: Post,
   requirements: [Requirement],
   credits: [Credit],
   by: Date,
 ) -> List<Standing> {
   // No gap is hidden, and none is made up.
-  claim if needs.needs_of(profile, requirements) returns needed {
+  claim if needs.needs_of(post, requirements) returns needed {
     every need: Need {
       result.any(gap => need_of(gap) == need) == (needed.has(need) and is_unmet(need, credits, by))
     }
@@ -93,7 +89,7 @@ pub fn gaps_of(
   claim every gap in result { follows_from(gap, credits) }
   claim is_by_urgency(result)
 
-  var found = standings_of(profile, requirements, credits)
+  var found = standings_of(post, requirements, credits)
   found.retain(standing => standing.is_lacking_on(by))
   found
 }

@@ -20,9 +20,9 @@ test "the status changes on the day of the lapse" {
 }
 
 test "gaps come most urgent first, and by training if they tie" {
-  profile = Profile { job_id: 1, site_id: 1, duty_ids: [] }
+  post = Post { job_id: 1, site_id: 1, duty_ids: [] }
   requirements = [5, 4, 3, 2, 1].map(training_id => Requirement { training_id, renewal_months: 12 })
   credits = [credit(1, "2026-06-30"), credit(2, "2026-07-01"), credit(3, "2026-01-01")]
-  expect gaps_of(profile, requirements, credits, date("2027-06-30"))
+  expect gaps_of(post, requirements, credits, date("2027-06-30"))
     == [missing(4), missing(5), lapsing(3, "2027-01-01"), lapsing(1, "2027-06-30")]
 }
