@@ -3,12 +3,15 @@
 import error
 import json { Json }
 import sql { Row }
+import time { Date }
 import server/db { Page, Tx }
 import server/http { Created }
 import server/row
 import server/verbs { Verbs }
 import ./access { Admin, People, User }
 import ./api { Added, Name, Only, Paging }
+import ./core/needs { Post }
+import ./moves
 
 pub fn add_routes(edit router: access.Router) {
   router.read("GET /employees", list_employees)
@@ -30,21 +33,36 @@ pub data Employee {
 pub Employee is Json { writes_null = true }
 pub Employee is Row
 
-pub fn rows(people: People) -> sql.Rows<Employee> {
+// Each has the post that they hold today.
+pub fn rows(people: People, today: Date) -> sql.Rows<Employee> {
   """
-    select id, name, job_id, site_id, manager_id, is_active, array(
-      select duty_id from {people.duties()} where employee_id = employee.id order by 1
-    ) as duty_ids
-    from {people.employees()}
+    select employee.id, name, manager_id, is_active,
+      coalesce(latest.job_id, employee.job_id) as job_id,
+      coalesce(latest.site_id, employee.site_id) as site_id,
+      coalesce(latest.duty_ids, array(
+        select duty_id from {people.duties()} where employee_id = employee.id order by 1
+      )) as duty_ids
+    from {people.employees()} left join lateral (
+      select * from {moves.rows(people)} move
+      where move.employee_id = employee.id and move.day <= {today} order by move.day desc limit 1
+    ) latest on true
     """
 }
 
-// Narrows a list or a report to one site, or to one manager's team.
+// Narrows a list or a report to those who are at one site today, or to one manager's team.
 pub data Filter { site_id: Int? = none, manager_id: Int? = none }
 pub Filter is http.Query { null_is_none = false }
 
-pub fn Filter.applied_to(self, take people: People) -> People {
-  if @site_id is some(id) { people = people.where("site_id = {id}") }
+pub fn Filter.applied_to(self, take people: People, today: Date) -> People {
+  if @site_id is some(id) {
+    people = people.where("""
+      {id} = coalesce((
+        select move.site_id from {people.moves()}
+        where move.employee_id = employee.id and move.day <= {today} order by move.day desc limit 1
+      ), site_id)
+      """)
+  }
+
   if @manager_id is some(id) { people = people.where("manager_id = {id}") }
   people
 }
@@ -55,11 +73,13 @@ fn list_employees(
   paging: Paging,
   _: Only<Filter, Paging>,
 ) -> Page<Employee> {
-  db.page<Employee>(rows(filter.applied_to(access.roster(user))), "id", paging.page())
+  today = api.today()
+  people = filter.applied_to(access.roster(user), today)
+  db.page<Employee>(rows(people, today), "id", paging.page())
 }
 
 fn show_employee(user: User, id: Int) -> Employee {
-  error.found(db.find<Employee>(rows(access.roster(user)), id))
+  error.found(db.find<Employee>(rows(access.roster(user), api.today()), id))
 }
 
 // What an administrator may set.
@@ -84,22 +104,36 @@ fn add_employee(admin: Admin, edit tx: Tx, new: Details) -> Created<Added> {
 }
 
 fn change_employee(admin: Admin, edit tx: Tx, id: Int, patch: http.Patch<Details>) {
-  current = tx.one<Details>("select * from {rows(access.everyone(admin))} where id = {id}")
+  today = api.today()
+  current = tx.one<Details>("select * from {rows(access.everyone(admin), today)} where id = {id}")
   new = patch.applied_to(error.found(current))
   tx.must_change("""
     update {access.employees_to_edit(admin)}
-    set name = {new.name}, job_id = {new.job_id}, site_id = {new.site_id},
-      manager_id = {new.manager_id}, is_active = {new.is_active}
+    set name = {new.name}, manager_id = {new.manager_id}, is_active = {new.is_active}
     where id = {id}
     """)
 
-  set_duties(admin, edit tx, id, new.duty_ids)
+  post = Post { job_id: new.job_id, site_id: new.site_id, duty_ids: new.duty_ids }
+  if moves.in_effect(edit tx, access.everyone(admin), id, today) is some(move_id) {
+    moves.correct(admin, edit tx, move_id, post)
+  } else {
+    correct_original_post(admin, edit tx, id, post)
+  }
 
   // Someone who has left gives up their seats.
   if not new.is_active {
     places = access.everyones_places(admin, access.take_turn(edit tx))
-    tx.execute("delete from {places} where employee_id = {id} and day >= {api.today()}")
+    tx.execute("delete from {places} where employee_id = {id} and day >= {today}")
   }
+}
+
+fn correct_original_post(admin: Admin, edit tx: Tx, id: Int, post: Post) {
+  tx.must_change("""
+    update {access.employees_to_edit(admin)} set job_id = {post.job_id}, site_id = {post.site_id}
+    where id = {id}
+    """)
+
+  set_duties(admin, edit tx, id, post.duty_ids)
 }
 
 data HeldDuty is Row { employee_id: Int, duty_id: Int }

@@ -63,7 +63,7 @@ fn show_training(
   today = api.today()
   by = horizon.last_day(today)
   [record] =
-    records.load(edit tx, access.roster(user).where("id = {id}")) else fail error.not_found()
+    records.load(edit tx, access.roster(user).where("id = {id}"), today) else fail error.not_found()
   names = records.training_names(edit tx)
   Training { by, required: record.standings.map(each => line(each, each.status(today, by), names)) }
 }
@@ -83,7 +83,8 @@ fn list_gaps(
   today = api.today()
   by = horizon.last_day(today)
   names = records.training_names(edit tx)
-  var lacking = records.load_lacking(edit tx, filter.applied_to(access.team(user)), by)
+  var lacking =
+    records.load_lacking(edit tx, filter.applied_to(access.team(user), today), today, by)
   lacking.sort_by(record => record.standings[0].urgency())
 
   Report {

@@ -10,6 +10,7 @@ import server/row
 import server/verbs { Verbs }
 import ./access { Admin, People, User }
 import ./api { Added, Only, Paging }
+import ./core/needs { Post }
 
 pub fn add_routes(edit router: access.Router) {
   router.query("GET /employees/:id/moves", list_moves)
@@ -57,7 +58,7 @@ fn add_move(admin: Admin, edit tx: Tx, id: Int, new: NewMove) -> Created<Added> 
     values ({id}, {new.day}, {new.job_id}, {new.site_id}) returning id
     """))
 
-  set_duties(admin, edit tx, move_id, new.duty_ids)
+  add_duties(admin, edit tx, move_id, new.duty_ids)
   api.created(move_id)
 }
 
@@ -65,9 +66,27 @@ fn remove_move(admin: Admin, edit tx: Tx, id: Int) {
   tx.must_change("delete from {access.moves_to_edit(admin)} where id = {id}")
 }
 
+// Returns the id of the move whose post they hold on that day, or none for their original post.
+pub fn in_effect(edit tx: Tx, people: People, employee_id: Int, day: Date) -> Int? {
+  tx.one<Int>("""
+    select id from {people.moves()}
+    where employee_id = {employee_id} and day <= {day} order by day desc limit 1
+    """)
+}
+
+pub fn correct(admin: Admin, edit tx: Tx, id: Int, post: Post) {
+  tx.must_change("""
+    update {access.moves_to_edit(admin)} set job_id = {post.job_id}, site_id = {post.site_id}
+    where id = {id}
+    """)
+
+  tx.execute("delete from {access.move_duties_to_edit(admin)} where move_id = {id}")
+  add_duties(admin, edit tx, id, post.duty_ids)
+}
+
 data MoveDuty is Row { move_id: Int, duty_id: Int }
 
-fn set_duties(admin: Admin, edit tx: Tx, move_id: Int, duty_ids: [Int]) {
+fn add_duties(admin: Admin, edit tx: Tx, move_id: Int, duty_ids: [Int]) {
   held = access.move_duties_to_edit(admin)
   _ = tx.insert_all(held, Set.of(duty_ids).map(duty_id => MoveDuty { move_id, duty_id }))
 }

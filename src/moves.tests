@@ -89,3 +89,75 @@ test "of two moves that are sent at once for one day, one is saved" {
     expect moves_of(ann) == ["{day(30)} 2 1 [{if statuses[0] == 201 { 1 } else { 2 }}]"]
   })
 }
+
+// Returns the job, site and duties in the employee's record.
+fn post_of(employee_id: Int) -> Text {
+  reply = admin().get("/employees/{employee_id}")
+  ["job_id", "site_id", "duty_ids"].map(field => reply.json_at(field)).join(" ")
+}
+
+test "a record shows today's post, and a PATCH corrects that post alone" {
+  with_server(() => {
+    ann = hire("Ann", set_up_company().mia, job_id: clerk)
+    _ = move_on(ann, day(30), driver, [], south)
+    expect post_of(ann) == "{clerk} {north} []" and admin().delete("/sites/{south}").status() == 409
+
+    moved_on = day(each(-5, 0))
+    recent = move_on(ann, moved_on, driver)
+    expect admin().get("/employees/{ann}/moves").int_at("items.0.id") == recent
+    expect post_of(ann) == "{driver} {north} []"
+
+    older = move_on(ann, day(-50), clerk, [medic])
+    expect admin().patch("/employees/{ann}", `{"duty_ids":[1]}`).status() == 204
+    expect post_of(ann) == "{driver} {north} [{warden}]"
+    expect moves_of(ann) == ["{day(-50)} 2 1 [2]", "{moved_on} 1 1 [1]", "{day(30)} 1 2 []"]
+
+    for id in [recent, older] { _ = admin().delete("/moves/{id}") }
+    expect post_of(ann) == "{clerk} {north} []"
+
+    expect admin().patch("/employees/{ann}", `{"site_id":2,"duty_ids":[2]}`).status() == 204
+    expect post_of(ann) == "{clerk} {south} [{medic}]" and moves_of(ann) == ["{day(30)} 1 2 []"]
+  })
+}
+
+test "a move takes effect on its day, in the record and in each filter" {
+  with_server(() => {
+    ann = hire("Ann", set_up_company().mia, north, [warden], clerk)
+    scenes.demand(scenes.first_aid, 12)
+    _ = scenes.schedule(scenes.add_course("First aid", [scenes.first_aid]), day(9), 1)
+    _ = (move_on(ann, day(1), driver, [], south), move_on(ann, day(2), driver, [medic], north))
+    for (post, site) in [("2 1 [1]", north), ("1 2 []", south), ("1 1 [2]", north)] {
+      expect post_of(ann) == post
+      for asked in [north, south] {
+        expected = if asked == site { 1 } else { 0 }
+        expect admin().post("/proposals?site_id={asked}", "").int_at("proposals.size") == expected
+        for (path, list) in [
+          ("/employees", "items"),
+          ("/gaps", "employees"),
+          ("/places", "items"),
+        ] {
+          expect admin().get("{path}?site_id={asked}").int_at("{list}.size") == expected
+        }
+      }
+
+      scenarios.move_clock(24h)
+    }
+  })
+}
+
+test "a PATCH and a move that are sent at once act as one and then the other" {
+  with_server(() => {
+    ann = hire("Ann", set_up_company().mia)
+    (status, id) = simulate(
+      only: [],
+      () => tasks.all(
+        () => admin().patch("/employees/{ann}", `{"duty_ids":[1]}`).status(),
+        () => move_on(ann, day(0), clerk),
+      ),
+    )
+
+    moved = post_of(ann)
+    expect status == 204 and admin().delete("/moves/{id}").status() == 204
+    expect [moved, post_of(ann)].join(", ") is "2 1 [1], 1 1 []" | "2 1 [], 1 1 [1]"
+  })
+}

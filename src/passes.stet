@@ -21,7 +21,7 @@ data Listed is Json, Row { id: Int, course_id: Int, day: Date, recorded_by: Int 
 
 fn list_passes(user: User, edit tx: Tx, id: Int, paging: Paging, _: Only<Paging>) -> Page<Listed> {
   person = access.roster(user).where("id = {id}")
-  _ = error.found(tx.find<Employee>(employees.rows(person), id))
+  _ = error.found(tx.find<Employee>(employees.rows(person, api.today()), id))
   tx.page<Listed>(person.passes(), "day, id", paging.page())
 }
 

@@ -28,7 +28,8 @@ fn list_upcoming(
   _: Only<Filter, Paging>,
   _: NoBody,
 ) -> Page<Place> {
-  places = filter.applied_to(access.team(user)).places().where("day >= {api.today()}")
+  today = api.today()
+  places = filter.applied_to(access.team(user), today).places().where("day >= {today}")
   db.page<Place>(places, "day, employee_id", paging.page())
 }
 
@@ -47,8 +48,9 @@ fn list_in_class(
 // class is full, or the employee has another on its day.
 fn confirm(user: User, edit tx: Tx, class_id: Int, employee_id: Int) {
   places = access.places_to_edit(user, access.take_turn(edit tx))
-  employee = error.found(tx.find<Employee>(employees.rows(access.team(user)), employee_id))
-  class = error.found(tx.find<Class>(classes.on_or_after(api.today()), class_id))
+  today = api.today()
+  employee = error.found(tx.find<Employee>(employees.rows(access.team(user), today), employee_id))
+  class = error.found(tx.find<Class>(classes.on_or_after(today), class_id))
   if not employee.is_active { fail error.conflict("That employee has left.") }
 
   tx.execute("delete from {places} where class_id = {class_id} and employee_id = {employee_id}")

@@ -32,13 +32,13 @@ fn propose(
   window = Window { today, by: horizon.last_day(today) }
 
   places = access.places_to_edit(user, access.take_turn(edit tx))
-  team = filter.applied_to(access.team(user))
+  team = filter.applied_to(access.team(user), today)
   tx.execute("""
     delete from {places} where not is_confirmed and day > {today}
       and employee_id in (select employee.id from {team.employees()})
     """)
 
-  lacking = records.load_lacking(edit tx, team, window.by)
+  lacking = records.load_lacking(edit tx, team, today, window.by)
   offers = load_offers(edit tx, today)
   plan = outcomes.plan_for(with_bookings(edit tx, team, lacking, offers, today), offers, window)
   _ = tx.insert_all(places, plan.proposals.map(each => {

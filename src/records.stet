@@ -14,13 +14,14 @@ pub data Record { employee: Employee, standings: List<Standing> }
 data CreditRow is Row { employee_id: Int, training_id: Int, day: Date, is_refresher: Bool }
 
 // The records are in order of id, and each one's standings in order of urgency.
-pub fn load(edit tx: Tx, people: People) -> List<Record> {
-  load_with(edit tx, people, standings.standings_of)
+pub fn load(edit tx: Tx, people: People, today: Date) -> List<Record> {
+  load_with(edit tx, people, today, standings.standings_of)
 }
 
 // Like `load`, for the active employees who are lacking on the day `by`, and with only their gaps.
-pub fn load_lacking(edit tx: Tx, people: People, by: Date) -> List<Record> {
-  var found = load_with(edit tx, people.where("is_active"), (post, requirements, credits) => {
+pub fn load_lacking(edit tx: Tx, people: People, today: Date, by: Date) -> List<Record> {
+  active = people.where("is_active")
+  var found = load_with(edit tx, active, today, (post, requirements, credits) => {
     standings.gaps_of(post, requirements, credits, by)
   })
 
@@ -31,11 +32,12 @@ pub fn load_lacking(edit tx: Tx, people: People, by: Date) -> List<Record> {
 fn load_with(
   edit tx: Tx,
   people: People,
+  today: Date,
   assess: fn(Post, [Requirement], [Credit]) -> List<Standing>,
 ) -> List<Record> {
   requirements = tx.all<Requirement>("select * from {access.requirements()}")
   credits = load_credits(edit tx, people)
-  tx.all<Employee>("select * from {employees.rows(people)} order by id").map(employee => {
+  tx.all<Employee>("select * from {employees.rows(people, today)} order by id").map(employee => {
     Employee { id, job_id, site_id, duty_ids, .. } = employee
     own = credits.get(id) else []
     Record { employee, standings: assess(Post { job_id, site_id, duty_ids }, requirements, own) }
