@@ -33,16 +33,24 @@ pub data Employee {
 pub Employee is Json { writes_null = true }
 pub Employee is Row
 
+// Each has the post that they hold before their first move.
+pub fn with_original_posts(people: People) -> sql.Rows<Employee> {
+  """
+    select id, name, job_id, site_id, manager_id, is_active, array(
+      select duty_id from {people.duties()} where employee_id = employee.id order by 1
+    ) as duty_ids
+    from {people.employees()}
+    """
+}
+
 // Each has the post that they hold today.
 pub fn rows(people: People, today: Date) -> sql.Rows<Employee> {
   """
     select employee.id, name, manager_id, is_active,
       coalesce(latest.job_id, employee.job_id) as job_id,
       coalesce(latest.site_id, employee.site_id) as site_id,
-      coalesce(latest.duty_ids, array(
-        select duty_id from {people.duties()} where employee_id = employee.id order by 1
-      )) as duty_ids
-    from {people.employees()} left join lateral (
+      coalesce(latest.duty_ids, employee.duty_ids) as duty_ids
+    from {with_original_posts(people)} employee left join lateral (
       select * from {moves.rows(people)} move
       where move.employee_id = employee.id and move.day <= {today} order by move.day desc limit 1
     ) latest on true

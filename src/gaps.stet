@@ -90,8 +90,8 @@ fn list_gaps(
   Report {
     by,
     employees: lacking.map(record => Lacking {
-      employee_id: record.employee.id,
-      name: record.employee.name,
+      employee_id: record.employee_id,
+      name: record.name,
       gaps: record.standings.map(gap => line(gap, gap.status(today, by), names)),
     }),
   }

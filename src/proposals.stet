@@ -78,9 +78,9 @@ fn with_bookings(
   }
 
   lacking.map(record => Person {
-    employee_id: record.employee.id,
-    site_id: record.employee.site_id,
+    employee_id: record.employee_id,
+    sites: record.posts.map(post => post.site_id),
     gaps: record.standings,
-    booked: booked.get(record.employee.id) else [],
+    booked: booked.get(record.employee_id) else [],
   })
 }

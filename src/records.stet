@@ -7,9 +7,11 @@ import ./catalog { Entry }
 import ./core/needs { Post, Requirement }
 import ./core/qualifications { Pass }
 import ./core/standings { Credit, Standing }
+import ./core/timelines { Change, Timeline }
 import ./employees { Employee }
+import ./moves { Move }
 
-pub data Record { employee: Employee, standings: List<Standing> }
+pub data Record { employee_id: Int, name: Text, posts: Timeline<Post>, standings: List<Standing> }
 
 data CreditRow is Row { employee_id: Int, training_id: Int, day: Date, is_refresher: Bool }
 
@@ -37,11 +39,26 @@ fn load_with(
 ) -> List<Record> {
   requirements = tx.all<Requirement>("select * from {access.requirements()}")
   credits = load_credits(edit tx, people)
-  tx.all<Employee>("select * from {employees.rows(people, today)} order by id").map(employee => {
-    Employee { id, job_id, site_id, duty_ids, .. } = employee
-    own = credits.get(id) else []
-    Record { employee, standings: assess(Post { job_id, site_id, duty_ids }, requirements, own) }
+  changes = load_moves(edit tx, people)
+  originals = tx.all<Employee>("select * from {employees.with_original_posts(people)} order by id")
+  originals.map(employee => {
+    Employee { id, name, job_id, site_id, duty_ids, .. } = employee
+    posts = timelines.of(Post { job_id, site_id, duty_ids }, changes.get(id) else [])
+    found = assess(posts.on(today), requirements, credits.get(id) else [])
+    Record { employee_id: id, name, posts, standings: found }
   })
+}
+
+// The keys are employees' ids.
+fn load_moves(edit tx: Tx, people: People) -> Map<Int, List<Change<Post>>> {
+  var changes = Map<Int, List<Change<Post>>>()
+  for move in tx.all<Move>("select * from {moves.rows(people)}") {
+    Move { employee_id, day, job_id, site_id, duty_ids, .. } = move
+    changes.get_or_insert(employee_id, [])
+      .push(Change { day, value: Post { job_id, site_id, duty_ids } })
+  }
+
+  changes
 }
 
 // The keys are employees' ids.

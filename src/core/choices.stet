@@ -3,6 +3,7 @@ import sql { Row }
 import time { Date }
 import ./qualifications { Pass }
 import ./standings { Credit, Standing, is_unmet }
+import ./timelines { Timeline }
 
 // A class that's on offer. One with no site is open to every site.
 pub data Offer {
@@ -16,8 +17,14 @@ pub data Offer {
 
 pub Offer is Row
 
-// `booked` has the classes in which they already hold a place.
-pub data Person { employee_id: Int, site_id: Int, gaps: List<Standing>, booked: List<Offer> }
+// `sites` has the id of their site on each day, and `booked` the classes in which they already hold
+// a place.
+pub data Person {
+  employee_id: Int,
+  sites: Timeline<Int>,
+  gaps: List<Standing>,
+  booked: List<Offer>,
+}
 
 // A plan has classes after `today`, for the gaps that will be open by the day `by`.
 pub data Window { today: Date, by: Date }
@@ -77,8 +84,8 @@ pub proof fn closing_puts_the_lapse_off(offer: Offer, gap: Standing, credits: [C
   }
 }
 
-pub fn Offer.is_open_to(self, site_id: Int, today: Date) -> Bool {
-  @day > today and (@site_id is none or @site_id == site_id)
+pub fn Offer.is_open_to(self, person: Person, today: Date) -> Bool {
+  @day > today and (@site_id is none or @site_id == person.sites.on(@day))
 }
 
 // When a class comes for a gap, from best to worst. The first two both come before the lapse, but
@@ -128,7 +135,7 @@ pub fn Offer.suits(self, person: Person, gap: Standing, window: Window) -> Bool 
 pub fn Offer.is_wanted_by(self, person: Person, gap: Standing, window: Window) -> Bool {
   claim result == is_wanted(self, person, gap, person.booked, window)
 
-  @is_open_to(person.site_id, window.today)
+  @is_open_to(person, window.today)
     and @helps(gap, person.booked, window.by)
     and person.booked.all(other => other.day != @day)
 }
@@ -337,7 +344,7 @@ pub spec fn is_wanted(
   window: Window,
 ) -> Bool {
   offer.day > window.today
-    and (offer.site_id is none or offer.site_id == person.site_id)
+    and (offer.site_id is none or offer.site_id == person.sites.on(offer.day))
     and adds_to(offer, gap, booked, window.by)
     and every other in booked { other.day != offer.day }
 }

@@ -1,4 +1,5 @@
-import ./samples { day, full, lapsing, missing, refresher, until, with_gaps }
+import ./samples { date, day, full, lapsing, missing, refresher, until, with_gaps }
+import ./timelines { Change }
 
 // Chooses for the person's first gap.
 fn choice(person: Person, offers: [Offer], by: Str = "2027-06-30") -> Size? {
@@ -31,6 +32,14 @@ test "a class has to be after today, at the person's site, with a seat, on a fre
   expect choice(person, [fine]) == 0
   expect choice(person, [Offer { ..fine, site_id: 2 }, Offer { ..fine, free_seats: 0 }]) is none
   expect choice(person, [full("2027-03-01", [1]), full("2027-03-09", [1])]) is none
+}
+
+test "a class has to be at the site where the person will be on its day" {
+  sites = timelines.of(1, [Change { day: date(day(10)), value: 2 }])
+  person = Person { ..with_gaps([missing(1)]), sites }
+  for (number, site_id, is_open) in [(9, 1, true), (9, 2, false), (10, 1, false), (10, 2, true)] {
+    expect (choice(person, [Offer { ..full(day(number), [1]), site_id }]) == 0) == is_open
+  }
 }
 
 test "a gap that has a place gets another only if its timing is better" {

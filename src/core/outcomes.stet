@@ -109,9 +109,7 @@ fn reason_for(
   has_class = shortlists.get(choices.kind_of(gap, today)) is some(listed)
     and listed.any(position => {
       offer = offers[position]
-      offer.is_open_to(person.site_id, today)
-        and offer.closes(gap)
-        and not offer.is_too_early_for(gap)
+      offer.is_open_to(person, today) and offer.closes(gap) and not offer.is_too_early_for(gap)
     })
 
   if has_class { :no_seat } else { :no_class }
@@ -158,7 +156,7 @@ spec fn describes(place: Proposed, person: Person, offer: Offer) -> Bool {
 // Whether the class is one for this gap, whether or not it has a seat.
 spec fn would_do(offer: Offer, person: Person, gap: Standing, today: Date) -> Bool {
   offer.day > today
-    and (offer.site_id is none or offer.site_id == person.site_id)
+    and (offer.site_id is none or offer.site_id == person.sites.on(offer.day))
     and offer.closes(gap)
     and not choices.is_too_early(offer, gap)
 }

@@ -107,7 +107,7 @@ fn share_out(
     }
 
     invariant every i in 0..people.size {
-      planned[i].site_id == people[i].site_id
+      planned[i].sites == people[i].sites
         and planned[i].gaps == people[i].gaps
         and every other in people[i].booked { is_busy(planned[i], other.day) }
     }
@@ -196,7 +196,7 @@ spec fn is_busy(person: Person, day: Date) -> Bool {
 
 spec fn is_of_use(offer: Offer, person: Person, window: Window) -> Bool {
   offer.day > window.today
-    and (offer.site_id is none or offer.site_id == person.site_id)
+    and (offer.site_id is none or offer.site_id == person.sites.on(offer.day))
     and not is_busy(person, offer.day)
     and any gap in person.gaps { offer.closes(gap) }
 }
@@ -242,7 +242,7 @@ pub spec fn Given.is_possible(self, plan: [Proposal]) -> Bool {
 pub spec fn Given.is_view(self, placed: [Person], plan: [Proposal]) -> Bool {
   placed.size == @people.size and every who, person in @people {
     placed[who].employee_id == person.employee_id
-      and placed[who].site_id == person.site_id
+      and placed[who].sites == person.sites
       and placed[who].gaps == person.gaps
       and placed[who].booked == @places_of(who, plan)
   }
@@ -383,7 +383,7 @@ proof fn view_agrees(
   best: Size?,
 ) {
   require is_turn(turn, given.people) and left.size == given.offers.size
-  require person.site_id == given.people[turn.person].site_id
+  require person.sites == given.people[turn.person].sites
   require person.gaps == given.people[turn.person].gaps
   require person.booked == given.places_of(turn.person, plan)
   require every i in 0..left.size {

@@ -3,6 +3,7 @@ import time { Date }
 import ./choices { Offer, Person, Window }
 import ./qualifications { Qualification }
 import ./standings { Standing }
+import ./timelines
 
 pub fn date(text: Str) -> Date { Date.parse(text) else panic("a test's date is valid") }
 
@@ -35,5 +36,5 @@ pub fn refresher(on: Str, take training_ids: List<Int>) -> Offer {
 }
 
 pub fn with_gaps(take gaps: List<Standing>) -> Person {
-  Person { employee_id: 0, site_id: 1, gaps, booked: [] }
+  Person { employee_id: 0, sites: timelines.of(1, []), gaps, booked: [] }
 }

@@ -1,0 +1,50 @@
+// How moves bear on reports and plans. In each scene, the job of driver demands first aid every 36
+// months, the duty of warden every 12, and the job of clerk not at all.
+import keys { KeyChecks }
+import server/scenarios
+import ./core/samples { day }
+import ./scenes {
+  Company, admin, column, driver, first_aid, hire, move_on, north, schedule, south, warden,
+}
+
+with scenarios
+with Keys, KeyChecks = scenes.fake_keys()
+
+const full = 1
+
+fn with_company(scene: fn(Company)) {
+  scenes.with_server(() => {
+    company = scenes.set_up_company()
+    _ = scenes.add("/requirements", `{"training_id":1,"job_id":1,"renewal_months":36}`)
+    scenes.demand(first_aid, 12, warden)
+    _ = scenes.add_course("First aid", [first_aid])
+    _ = scenes.add_course("First aid again", [first_aid], is_refresher: true)
+    scene(company)
+  })
+}
+
+// Returns the name and status of each person in `/gaps`.
+fn lacking(query: Str) -> List<Text> {
+  column(admin().get("/gaps?{query}"), "employees", ["name", "gaps.0.status"])
+}
+
+// Returns the employee and day of each proposal, and then the employee and reason of each gap left.
+fn plan(by: Int) -> List<Text> {
+  reply = admin().post("/proposals?by={day(by)}", "")
+  column(reply, "proposals", ["employee_id", "day"])
+    + column(reply, "unplaced", ["employee_id", "reason"])
+}
+
+test "a class is open to those who will be at its site on its day, even after `by`" {
+  with_company(company => {
+    ann = hire("Ann", company.mia)
+    _ = move_on(ann, day(10), driver, [], south)
+    _ = (schedule(full, day(9), 1, south), schedule(full, day(10), 1, north))
+    expect plan(0) == ["{ann} no_class"]
+
+    _ = schedule(full, day(11), 1, south)
+    expect column(admin().post("/proposals", ""), "proposals", ["day"]) == [day(11)]
+    expect lacking("by={day(60)}&site_id={north}") == ["Ann missing"]
+    expect lacking("by={day(60)}&site_id={south}") == []
+  })
+}
