@@ -2,7 +2,7 @@
 // months, the duty of warden every 12, and the job of clerk not at all.
 import keys { KeyChecks }
 import server/scenarios
-import ./core/samples { day }
+import ./core/samples { date, day }
 import ./scenes {
   Company, admin, column, driver, first_aid, hire, move_on, north, schedule, south, warden,
 }
@@ -11,6 +11,7 @@ with scenarios
 with Keys, KeyChecks = scenes.fake_keys()
 
 const full = 1
+const refresher = 2
 
 fn with_company(scene: fn(Company)) {
   scenes.with_server(() => {
@@ -21,6 +22,21 @@ fn with_company(scene: fn(Company)) {
     _ = scenes.add_course("First aid again", [first_aid], is_refresher: true)
     scene(company)
   })
+}
+
+// The day that's this many months after another.
+fn months(number: Int, after: Str = "2027-03-01") -> Text {
+  "{date(after).plus_months(number) else panic("a test's date is near")}"
+}
+
+fn pass(employee_id: Int, course_id: Int, on: Str) {
+  expect scenes.record_pass(admin(), employee_id, course_id, on).status() == 201
+}
+
+// Returns each line of the person's list.
+fn list(employee_id: Int, by: Int) -> List<Text> {
+  reply = admin().get("/employees/{employee_id}/training?by={day(by)}")
+  column(reply, "required", ["status", "renewal_months", "passed_on", "lapses_on"])
 }
 
 // Returns the name and status of each person in `/gaps`.
@@ -46,5 +62,22 @@ test "a class is open to those who will be at its site on its day, even after `b
     expect column(admin().post("/proposals", ""), "proposals", ["day"]) == [day(11)]
     expect lacking("by={day(60)}&site_id={north}") == ["Ann missing"]
     expect lacking("by={day(60)}&site_id={south}") == []
+  })
+}
+
+test "a move neither makes an earlier refresher late, nor makes a late one count" {
+  with_company(company => {
+    ann = hire("Ann", company.mia)
+    for (course, ago) in [(full, 70), (refresher, 35), (refresher, 1)] {
+      pass(ann, course, months(-ago))
+    }
+
+    _ = move_on(ann, day(0), driver, [warden])
+    expect list(ann, 0) == ["current 12 {months(-1)} {months(11)}"]
+
+    bo = hire("Bo", company.mia, duty_ids: [warden])
+    for (course, ago) in [(full, 40), (refresher, 20)] { pass(bo, course, months(-ago)) }
+    _ = move_on(bo, day(-1), driver)
+    expect list(bo, 0) == ["lapsed 36 {months(-40)} {months(-4)}"]
   })
 }

@@ -17,14 +17,15 @@ data CreditRow is Row { employee_id: Int, training_id: Int, day: Date, is_refres
 
 // The records are in order of id, and each one's standings in order of urgency.
 pub fn load(edit tx: Tx, people: People, today: Date) -> List<Record> {
-  load_with(edit tx, people, today, standings.standings_of)
+  load_with(edit tx, people, (posts, requirements, credits) => {
+    standings.standings_of(posts, requirements, credits, today)
+  })
 }
 
 // Like `load`, for the active employees who are lacking on the day `by`, and with only their gaps.
 pub fn load_lacking(edit tx: Tx, people: People, today: Date, by: Date) -> List<Record> {
-  active = people.where("is_active")
-  var found = load_with(edit tx, active, today, (post, requirements, credits) => {
-    standings.gaps_of(post, requirements, credits, by)
+  var found = load_with(edit tx, people.where("is_active"), (posts, requirements, credits) => {
+    standings.gaps_of(posts, requirements, credits, today, by)
   })
 
   found.retain(record => not record.standings.is_empty())
@@ -34,8 +35,7 @@ pub fn load_lacking(edit tx: Tx, people: People, today: Date, by: Date) -> List<
 fn load_with(
   edit tx: Tx,
   people: People,
-  today: Date,
-  assess: fn(Post, [Requirement], [Credit]) -> List<Standing>,
+  assess: fn(Timeline<Post>, [Requirement], [Credit]) -> List<Standing>,
 ) -> List<Record> {
   requirements = tx.all<Requirement>("select * from {access.requirements()}")
   credits = load_credits(edit tx, people)
@@ -44,7 +44,7 @@ fn load_with(
   originals.map(employee => {
     Employee { id, name, job_id, site_id, duty_ids, .. } = employee
     posts = timelines.of(Post { job_id, site_id, duty_ids }, changes.get(id) else [])
-    found = assess(posts.on(today), requirements, credits.get(id) else [])
+    found = assess(posts, requirements, credits.get(id) else [])
     Record { employee_id: id, name, posts, standings: found }
   })
 }

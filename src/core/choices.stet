@@ -1,6 +1,7 @@
 // Which class is best for one gap of one person.
 import sql { Row }
 import time { Date }
+import ./needs { Demand }
 import ./qualifications { Pass }
 import ./standings { Credit, Standing, is_unmet }
 import ./timelines { Timeline }
@@ -52,36 +53,30 @@ pub fn Offer.closes(self, gap: Standing) -> Bool {
   if not @training_ids.has(gap.training_id) { return false }
   held = gap.held else return not @is_refresher
   lapses_on = held.lapses_on else return false
-  Pass { day: @day, is_refresher: @is_refresher }.counts_after(held)
+  (not @is_refresher or held.lasts_through(@day))
     and qualifications.earned_on(@day, gap.renewal_months).lasts_through(lapses_on)
 }
 
 // What `closes` means for the employee. It's true just when their pass in that class, once it's
 // recorded, would qualify them on some day that they'd otherwise be lacking.
-pub proof fn closing_puts_the_lapse_off(offer: Offer, gap: Standing, credits: [Credit]) {
-  require standings.follows_from(gap, credits)
+pub proof fn closing_puts_the_lapse_off(
+  offer: Offer,
+  gap: Standing,
+  demand: Demand,
+  credits: [Credit],
+) {
+  require every day: Date {
+    if day >= offer.day { standings.follows_from(gap, demand, credits, day) }
+  }
+
   require every credit in credits { credit.pass.day <= offer.day }  // None is in the future.
 
   spec pass = Pass { day: offer.day, is_refresher: offer.is_refresher }
   spec with_pass = credits + [Credit { training_id: gap.training_id, pass }]
-  spec need = standings.need_of(gap)
   claim offer.closes(gap)
     == (offer.training_ids.has(gap.training_id) and any day: Date {
-      day >= offer.day and is_unmet(need, credits, day) and not is_unmet(need, with_pass, day)
+      day >= offer.day and is_unmet(demand, credits, day) and not is_unmet(demand, with_pass, day)
     })
-
-  spec passes = standings.passes_in(gap.training_id, credits)
-  prove standings.passes_in(gap.training_id, with_pass) == passes + [pass]
-  qualifications.one_more_pass(passes, gap.held, pass, gap.renewal_months)
-  spec first = if gap.held?.lapses_on is some(lapse) and lapse > offer.day {
-    lapse
-  } else {
-    offer.day
-  }
-
-  prove if offer.closes(gap) {
-    is_unmet(need, credits, first) and not is_unmet(need, with_pass, first)
-  }
 }
 
 pub fn Offer.is_open_to(self, person: Person, today: Date) -> Bool {

@@ -1,5 +1,7 @@
 // Which training a person needs, given their job, site and duties.
 import sql { Row }
+import time { Date }
+import ./timelines { Timeline }
 
 // A renewal period. Where it's optional, none means that a pass is good for life.
 pub type Months = Int where 1 <= it <= 1200
@@ -18,6 +20,9 @@ pub data Requirement {
 pub Requirement is Row
 
 pub data Need { training_id: Int, renewal_months: Months? }
+
+// What a person's posts demand of one training. It's none on the days when they don't need it.
+pub data Demand { training_id: Int, needs: Timeline<Need?> }
 
 fn Requirement.applies_to(self, post: Post) -> Bool {
   if @job_id is some(job_id) and job_id != post.job_id { return false }
@@ -62,7 +67,63 @@ pub fn needs_of(post: Post, requirements: [Requirement]) -> List<Need> {
   needs
 }
 
+// Returns a Demand for each training that any of the posts needs.
+pub fn demands_of(posts: Timeline<Post>, requirements: [Requirement]) -> List<Demand> {
+  claim result.all_distinct(demand => demand.training_id)
+
+  // Whatever is demanded on any day is listed.
+  claim every day: Date {
+    every requirement in requirements {
+      if demands(requirement, posts.on(day)) {
+        any demand in result { demand.training_id == requirement.training_id }
+      }
+    }
+  }
+
+  // On each day it has the strictest period of that day's post, or none if it isn't demanded.
+  claim every demand in result {
+    every day: Date {
+      is_strictest(demand.needs.on(day), demand.training_id, posts.on(day), requirements)
+    }
+  }
+
+  needed = posts.map(post => needs_of(post, requirements))
+  var training_ids = Set.of(needed.original.map(need => need.training_id))
+  for change in needed.changes {
+    training_ids.extend(change.value.map(need => need.training_id))
+  }
+
+  training_ids.map(training_id => Demand {
+    training_id,
+    needs: needed.map(needs => need_for(training_id, needs)),
+  })
+}
+
+fn need_for(training_id: Int, needs: [Need]) -> Need? {
+  needs.first_where(need => need.training_id == training_id)
+}
+
 // ## The claims' terms
+
+spec fn is_strictest(
+  found: Need?,
+  training_id: Int,
+  post: Post,
+  requirements: [Requirement],
+) -> Bool {
+  is_strict = every requirement in requirements {
+    if requirement.training_id == training_id and demands(requirement, post) {
+      found is some(need) and honors(need, requirement)
+    }
+  }
+
+  is_strict
+    and if found is some(need) {
+      need.training_id == training_id and any requirement in requirements {
+        demands(requirement, post) and copies(need, requirement)
+      }
+    }
+}
 
 spec fn demands(requirement: Requirement, post: Post) -> Bool {
   (requirement.job_id is none or requirement.job_id == post.job_id)

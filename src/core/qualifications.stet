@@ -1,6 +1,7 @@
 // Whether a person's passes in one training qualify them, and until when.
 import time { Date }
-import ./needs { Months }
+import ./needs { Demand, Months }
+import ./timelines { Timeline }
 
 pub data Pass { day: Date, is_refresher: Bool }
 
@@ -24,64 +25,50 @@ pub fn Qualification.lasts_through(self, day: Date) -> Bool {
   if @lapses_on is some(lapses_on) { day < lapses_on } else { true }
 }
 
-// A full course always counts. A refresher has to come before the earlier qualification lapses.
-pub fn Pass.counts_after(self, earlier: Qualification?) -> Bool {
-  not @is_refresher or (earlier is some(held) and held.lasts_through(@day))
+// What the latest pass that counts has earned, when it's judged by one renewal period.
+pub data Cover { renewal_months: Months?, held: Qualification? }
+
+pub fn Cover.is_lacking_on(self, day: Date) -> Bool {
+  if @held is some(held) { not held.lasts_through(day) } else { true }
 }
 
-// Returns what the latest pass that counts has earned. The passes may be in any order.
-pub fn qualification_from(passes: [Pass], renewal: Months?) -> Qualification? {
+// The cover by each day's own period. It's none on the days when the training isn't demanded.
+pub type Outlook = Timeline<Cover?>
+
+// A full course always counts. A refresher has to come before the earlier qualification lapses, by
+// the period of its own day. If it wasn't demanded then, it goes by the cover that's being
+// `judged`.
+pub fn Pass.counts_for(self, judged: Cover, outlook: Outlook) -> Bool {
+  not @is_refresher or not (outlook.on(@day) else judged).is_lacking_on(@day)
+}
+
+// The passes may be in any order.
+pub fn outlook_from(passes: [Pass], demand: Demand) -> Outlook {
+  // Each day that demands the training has its own period, and the latest pass that counts by it.
+  claim is_outlook(result, passes, demand)
+
   // Refreshers alone never qualify anyone, and a full course always does.
-  claim (result is none) == every pass in passes { pass.is_refresher }
-
-  // It runs from the day of a real pass, for exactly the renewal period.
-  claim if result is some(held) {
-    any pass in passes { pass.day == held.passed_on } and every day: Date {
-      held.lasts_through(day) == is_within(day, held.passed_on, renewal)
+  claim every day: Date {
+    if result.on(day) is some(cover) {
+      (cover.held is none) == every pass in passes { pass.is_refresher }
     }
   }
 
-  // There's no break in the refreshers that lead up to it from the last full course.
-  claim if result is some(held) {
-    every pass in passes {
-      if pass.day <= held.passed_on { is_supported(pass.day, passes, renewal) }
-    }
-  }
+  var outlook: Outlook = demand.needs.map(demanded => {
+    demanded.map(need => Cover { renewal_months: need.renewal_months, held: none })
+  })
 
-  // No pass is ignored, apart from a refresher that came too late.
-  claim if result is some(held) {
-    every pass in passes {
-      if pass.day > held.passed_on { pass.is_refresher and not held.lasts_through(pass.day) }
-    }
-  }
-
-  // It's from the latest of the passes that count.
-  claim is_latest(result, passes, renewal)
-
-  var held: Qualification? = none
   in_order = passes.sorted_by(each => each.day)
-  for at, pass in in_order {
-    invariant (held is none) == every seen in in_order[..at] { seen.is_refresher }
-    invariant if held is some(latest) {
-      every seen in in_order[..at] {
-        if seen.day > latest.passed_on { seen.is_refresher and not latest.lasts_through(seen.day) }
-      }
-    }
-
-    invariant if held is some(latest) {
-      latest == earned_on(latest.passed_on, renewal) and any seen in in_order[..at] {
-        seen.day == latest.passed_on and counts(seen, passes, renewal)
-      }
-    }
-
-    invariant every seen in in_order[..at] {
-      if counts(seen, passes, renewal) { held is some(latest) and seen.day <= latest.passed_on }
-    }
-
-    if pass.counts_after(held) { held = earned_on(pass.day, renewal) }
+  for pass in in_order {
+    outlook = outlook.map(each => each.map(cover => with_pass(cover, pass, outlook)))
   }
 
-  held
+  outlook
+}
+
+fn with_pass(cover: Cover, pass: Pass, outlook: Outlook) -> Cover {
+  if not pass.counts_for(cover, outlook) { return cover }
+  Cover { ..cover, held: earned_on(pass.day, cover.renewal_months) }
 }
 
 // ## The claims' terms
@@ -103,33 +90,43 @@ spec fn is_supported(day: Date, passes: [Pass], renewal: Months?) -> Bool {
   }
 }
 
+// The period that judges a refresher on `day`, when the day being judged has the period `renewal`.
+spec fn period_on(day: Date, demand: Demand, renewal: Months?) -> Months? {
+  if demand.needs.on(day) is some(need) { need.renewal_months } else { renewal }
+}
+
 // The rule of SPEC.md: a refresher counts only in the period of an earlier pass that itself counts.
-pub spec fn counts(pass: Pass, passes: [Pass], renewal: Months?) -> Bool {
+// That earlier pass is judged as it was on the refresher's day (see NOTES.md).
+pub spec fn counts(pass: Pass, passes: [Pass], demand: Demand, renewal: Months?) -> Bool {
   decreases pass.day.year * 372 + pass.day.month * 31 + pass.day.day
 
+  period = period_on(pass.day, demand, renewal)
   not pass.is_refresher or any earlier in passes {
     earlier.day < pass.day
-      and is_within(pass.day, earlier.day, renewal)
-      and counts(earlier, passes, renewal)
+      and is_within(pass.day, earlier.day, period)
+      and counts(earlier, passes, demand, period)
   }
 }
 
-// Whether some pass that counts hasn't run out by `day`.
-pub spec fn covers(passes: [Pass], day: Date, renewal: Months?) -> Bool {
-  any pass in passes {
-    counts(pass, passes, renewal) and is_within(day, pass.day, renewal)
+// Whether the training is demanded on `day`, and each pass that counts has run out by then.
+pub spec fn lacks(passes: [Pass], demand: Demand, day: Date) -> Bool {
+  need = demand.needs.on(day) else return false
+  not any pass in passes {
+    counts(pass, passes, demand, need.renewal_months)
+      and is_within(day, pass.day, need.renewal_months)
   }
 }
 
-// Whether `held` is what the latest pass that counts has earned, or is none if no pass counts.
-pub spec fn is_latest(held: Qualification?, passes: [Pass], renewal: Months?) -> Bool {
-  latest = held else return every pass in passes { not counts(pass, passes, renewal) }
+// Whether `cover` holds what the latest pass that counts has earned, or nothing if no pass counts.
+pub spec fn is_latest(cover: Cover, passes: [Pass], demand: Demand) -> Bool {
+  renewal = cover.renewal_months
+  latest = cover.held else return every pass in passes { not counts(pass, passes, demand, renewal) }
   is_real = any pass in passes {
-    pass.day == latest.passed_on and counts(pass, passes, renewal)
+    pass.day == latest.passed_on and counts(pass, passes, demand, renewal)
   }
 
   is_last = every pass in passes {
-    pass.day <= latest.passed_on or not counts(pass, passes, renewal)
+    pass.day <= latest.passed_on or not counts(pass, passes, demand, renewal)
   }
 
   is_real and is_last and every day: Date {
@@ -137,40 +134,78 @@ pub spec fn is_latest(held: Qualification?, passes: [Pass], renewal: Months?) ->
   }
 }
 
+pub spec fn is_cover_on(day: Date, found: Cover?, passes: [Pass], demand: Demand) -> Bool {
+  need = demand.needs.on(day) else return found is none
+  found is some(cover)
+    and cover.renewal_months == need.renewal_months
+    and is_latest(cover, passes, demand)
+}
+
+pub spec fn is_outlook(outlook: Outlook, passes: [Pass], demand: Demand) -> Bool {
+  every day: Date { is_cover_on(day, outlook.on(day), passes, demand) }
+}
+
 // ## Lemmas
 
-// What the newest pass adds to the days that are covered.
-pub proof fn one_more_pass(passes: [Pass], held: Qualification?, new: Pass, renewal: Months?) {
-  require is_latest(held, passes, renewal)
-  require every pass in passes { pass.day <= new.day }
-
-  claim every day: Date {
-    covers(passes, day, renewal) == (held is some(own) and own.lasts_through(day))
+// A move never changes whether an earlier refresher counted, if the training was demanded when it
+// was taken. `before` and `after` may differ on any later day, and so may the period being judged.
+pub proof fn later_move_changes_nothing(
+  pass: Pass,
+  passes: [Pass],
+  before: Demand,
+  after: Demand,
+  renewal: Months?,
+  new_renewal: Months?,
+) {
+  require every day: Date {
+    if day <= pass.day { before.needs.on(day) == after.needs.on(day) }
   }
 
-  claim every day: Date {
-    covers(passes + [new], day, renewal)
-      == (covers(passes, day, renewal)
-        or (new.counts_after(held) and is_within(day, new.day, renewal)))
+  require before.needs.on(pass.day) is not none or renewal == new_renewal
+  claim counts(pass, passes, before, renewal) == counts(pass, passes, after, new_renewal)
+}
+
+// What `is_latest` comes to for someone whose passes are all judged by one period, as they are for
+// someone with no moves.
+pub proof fn one_period_has_no_break(cover: Cover, passes: [Pass], demand: Demand) {
+  spec renewal = cover.renewal_months
+
+  require is_latest(cover, passes, demand)
+  require every pass in passes { period_on(pass.day, demand, renewal) == renewal }
+
+  // There's no break in the refreshers that lead up to it from the last full course.
+  claim if cover.held is some(held) {
+    every pass in passes {
+      if pass.day <= held.passed_on { is_supported(pass.day, passes, renewal) }
+    }
   }
 
-  prove every pass in passes + [new] {
-    counts(pass, passes + [new], renewal) == counts(pass, passes, renewal)
-  } by {
-    later_pass_changes_nothing(pass, passes, new, renewal)
+  // No pass is ignored, apart from a refresher that came too late.
+  claim if cover.held is some(held) {
+    every pass in passes {
+      if pass.day > held.passed_on { pass.is_refresher and not held.lasts_through(pass.day) }
+    }
   }
 }
 
-proof fn later_pass_changes_nothing(pass: Pass, passes: [Pass], new: Pass, renewal: Months?) {
+// The newest pass doesn't change whether any other counts.
+pub proof fn later_pass_changes_nothing(
+  pass: Pass,
+  passes: [Pass],
+  new: Pass,
+  demand: Demand,
+  renewal: Months?,
+) {
   require pass.day <= new.day
-  claim counts(pass, passes + [new], renewal) == counts(pass, passes, renewal)
+  claim counts(pass, passes + [new], demand, renewal) == counts(pass, passes, demand, renewal)
   decreases pass.day.year * 372 + pass.day.month * 31 + pass.day.day
 
+  spec period = period_on(pass.day, demand, renewal)
   prove every earlier in passes {
     if earlier.day < pass.day {
-      counts(earlier, passes + [new], renewal) == counts(earlier, passes, renewal)
+      counts(earlier, passes + [new], demand, period) == counts(earlier, passes, demand, period)
     }
   } by {
-    later_pass_changes_nothing(earlier, passes, new, renewal)
+    later_pass_changes_nothing(earlier, passes, new, demand, period)
   }
 }

@@ -1,9 +1,18 @@
-fn date(text: Str) -> Date { Date.parse(text) else panic("a test's date is valid") }
+import ./needs { Need }
+import ./samples { date, demand }
+
 fn full(day: Str) -> Pass { Pass { day: date(day), is_refresher: false } }
 fn refresher(day: Str) -> Pass { Pass { day: date(day), is_refresher: true } }
 
 fn lapse(passes: [Pass], renewal: Months? = 12) -> Text {
-  held = qualification_from(passes, renewal) else return "unqualified"
+  always = timelines.of(some(Need { training_id: 1, renewal_months: renewal }), [])
+  lapse_under(Demand { training_id: 1, needs: always }, passes)
+}
+
+// Goes by the period of 1 March 2027.
+fn lapse_under(demanded: Demand, passes: [Pass]) -> Text {
+  cover = outlook_from(passes, demanded).on(date("2027-03-01")) else return "not demanded"
+  held = cover.held else return "unqualified"
   if held.lapses_on is some(day) { "{day}" } else { "never" }
 }
 
@@ -35,4 +44,29 @@ test "the ends of months and of the calendar" {
   expect lapse([full("2025-08-31")], 1) == "2025-09-30"
   expect lapse([full("9999-06-01")]) == "never"
   expect lapse([full("1990-01-01"), refresher("2025-01-01")], none) == "never"
+}
+
+test "a refresher is judged by the period of its own day" {
+  passes = [full("2024-01-01"), refresher("2026-06-01")]
+  expect lapse_under(demand(36, [("2026-06-02", 12)]), passes) == "2027-06-01"
+  expect lapse_under(demand(36, [("2026-06-01", 12)]), passes) == "2025-01-01"
+  expect lapse_under(demand(12, [("2026-06-01", 36)]), passes) == "2029-06-01"
+  expect lapse_under(demand(12, [("2026-06-02", 36)]), passes) == "2027-01-01"
+}
+
+test "a refresher that wasn't demanded is judged by the period of the day being judged" {
+  passes = [full("2024-01-01"), refresher("2026-06-01")]
+  expect lapse_under(demand(none, [("2027-01-01", 36)]), passes) == "2029-06-01"
+  expect lapse_under(demand(none, [("2027-01-01", 12)]), passes) == "2025-01-01"
+  expect lapse_under(demand(12, [("2027-01-01", none)]), passes) == "not demanded"
+}
+
+// NOTES.md has an open question about this.
+test "a later move doesn't change a demanded refresher by way of one that wasn't demanded" {
+  in_time = [full("2023-01-01"), refresher("2024-09-01"), refresher("2026-05-01")]
+  expect lapse_under(demand(none, [("2026-01-01", 36), ("2027-03-01", 12)]), in_time)
+    == "2027-05-01"
+
+  late = [full("2024-01-01"), refresher("2025-09-01"), refresher("2026-05-01")]
+  expect lapse_under(demand(none, [("2026-01-01", 12), ("2027-03-01", 36)]), late) == "2028-09-01"
 }

@@ -1,9 +1,10 @@
 // Short ways to write the values that the planner's tests need.
 import time { Date }
 import ./choices { Offer, Person, Window }
+import ./needs { Demand, Months, Need }
 import ./qualifications { Qualification }
 import ./standings { Standing }
-import ./timelines
+import ./timelines { Change }
 
 pub fn date(text: Str) -> Date { Date.parse(text) else panic("a test's date is valid") }
 
@@ -12,6 +13,14 @@ pub fn until(by: Str) -> Window { Window { today: date("2027-03-01"), by: date(b
 // The day that's this many days after today.
 pub fn day(number: Int) -> Text {
   "{date("2027-03-01").plus_days(number) else panic("a test's date is near")}"
+}
+
+// Training 1 is demanded with this period from each of these days. None means it isn't demanded.
+pub fn demand(original: Months?, changes: [(Str, Months?)] = []) -> Demand {
+  periods = timelines.of(original, changes.map(((on, value)) => Change { day: date(on), value }))
+  needs =
+    periods.map(period => period.map(months => Need { training_id: 1, renewal_months: months }))
+  Demand { training_id: 1, needs }
 }
 
 pub fn missing(training_id: Int) -> Standing {

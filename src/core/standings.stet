@@ -1,45 +1,51 @@
 // Where a person stands with each training that they need.
 import json { Json }
 import time { Date }
-import ./needs { Months, Need, Post, Requirement }
-import ./qualifications { Pass, Qualification }
+import ./needs { Demand, Months, Post, Requirement }
+import ./qualifications { Cover, Outlook, Pass, Qualification }
+import ./timelines { Timeline }
 
 // A pass in a course gives one of these for each training that the course satisfies.
 pub data Credit { training_id: Int, pass: Pass }
 
 pub data Standing { training_id: Int, renewal_months: Months?, held: Qualification? }
 
-pub fn standing_with(need: Need, credits: [Credit]) -> Standing {
-  claim result.training_id == need.training_id and result.renewal_months == need.renewal_months
+fn outlook_for(demand: Demand, credits: [Credit]) -> Outlook {
+  claim qualifications.is_outlook(result, passes_in(demand.training_id, credits), demand)
 
-  // Nobody is qualified without a full course in this very training, or for longer than the
+  // Nobody is qualified without a full course in this very training, or for longer than that day's
   // renewal period after one of their passes in it.
   claim every day: Date {
-    if not result.is_lacking_on(day) {
+    if result.on(day) is some(cover) and not cover.is_lacking_on(day) {
       (any credit in credits {
-        credit.training_id == need.training_id and not credit.pass.is_refresher
+        credit.training_id == demand.training_id and not credit.pass.is_refresher
       })
         and any credit in credits {
-          credit.training_id == need.training_id
-            and qualifications.is_within(day, credit.pass.day, need.renewal_months)
+          credit.training_id == demand.training_id
+            and qualifications.is_within(day, credit.pass.day, cover.renewal_months)
         }
     }
   }
 
   // They're qualified on just the days that their passes cover, so a late refresher adds nothing,
   // and no pass that counts is overlooked.
-  claim every day: Date { result.is_lacking_on(day) == is_unmet(need, credits, day) }
+  claim every day: Date {
+    (result.on(day) is some(cover) and cover.is_lacking_on(day)) == is_unmet(demand, credits, day)
+  }
+
+  own = credits.filter(credit => credit.training_id == demand.training_id)
+  qualifications.outlook_from(own.map(credit => credit.pass), demand)
+}
+
+// Returns none if the training isn't demanded today.
+pub fn standing_with(demand: Demand, credits: [Credit], today: Date) -> Standing? {
+  claim (result is none) == (demand.needs.on(today) is none)
 
   // The dates that are shown are those of the latest pass that counts.
-  claim follows_from(result, credits)
+  claim if result is some(standing) { follows_from(standing, demand, credits, today) }
 
-  Need { training_id, renewal_months } = need
-  passes = credits.filter(credit => credit.training_id == training_id).map(credit => credit.pass)
-  Standing {
-    training_id,
-    renewal_months,
-    held: qualifications.qualification_from(passes, renewal_months),
-  }
+  Cover { renewal_months, held } = try outlook_for(demand, credits).on(today)
+  Standing { training_id: demand.training_id, renewal_months, held }
 }
 
 pub fn Standing.is_lacking_on(self, day: Date) -> Bool {
@@ -57,39 +63,51 @@ pub proof fn urgency_is_right(a: Standing, b: Standing) {
 }
 
 // Where a person stands with each training that they need, most urgent first.
-pub fn standings_of(post: Post, requirements: [Requirement], credits: [Credit]) -> List<Standing> {
-  claim if needs.needs_of(post, requirements) returns needed {
-    is_permutation(result.map(each => need_of(each)), needed)
+pub fn standings_of(
+  posts: Timeline<Post>,
+  requirements: [Requirement],
+  credits: [Credit],
+  today: Date,
+) -> List<Standing> {
+  // Whatever is demanded is listed, and nothing else is.
+  claim if needs.demands_of(posts, requirements) returns demanded {
+    (every demand in demanded {
+      (demand.needs.on(today) is not none)
+        == result.any(each => each.training_id == demand.training_id)
+    })
+      and every standing in result {
+        any demand in demanded { follows_from(standing, demand, credits, today) }
+      }
   }
 
   claim result.all_distinct(standing => standing.training_id)
-  claim every standing in result { follows_from(standing, credits) }
   claim is_by_urgency(result)
 
-  var found = needs.needs_of(post, requirements).map(need => standing_with(need, credits))
+  demanded = needs.demands_of(posts, requirements)
+  var found = demanded.filter_map(demand => standing_with(demand, credits, today))
   found.sort_by(standing => (standing.urgency(), standing.training_id))
   found
 }
 
 // Like `standings_of`, with only those that they lack now or will by the day `by`.
 pub fn gaps_of(
-  post: Post,
+  posts: Timeline<Post>,
   requirements: [Requirement],
   credits: [Credit],
+  today: Date,
   by: Date,
 ) -> List<Standing> {
   // No gap is hidden, and none is made up.
-  claim if needs.needs_of(post, requirements) returns needed {
-    every need: Need {
-      result.any(gap => need_of(gap) == need) == (needed.has(need) and is_unmet(need, credits, by))
+  claim if standings_of(posts, requirements, credits, today) returns listed {
+    every each: Standing {
+      result.has(each) == (listed.has(each) and each.is_lacking_on(by))
     }
   }
 
   claim result.all_distinct(gap => gap.training_id)
-  claim every gap in result { follows_from(gap, credits) }
   claim is_by_urgency(result)
 
-  var found = standings_of(post, requirements, credits)
+  var found = standings_of(posts, requirements, credits, today)
   found.retain(standing => standing.is_lacking_on(by))
   found
 }
@@ -114,17 +132,15 @@ pub spec fn passes_in(training_id: Int, credits: [Credit]) -> [Pass] {
   credits.filter(credit => credit.training_id == training_id).map(credit => credit.pass)
 }
 
-pub spec fn is_unmet(need: Need, credits: [Credit], day: Date) -> Bool {
-  not qualifications.covers(passes_in(need.training_id, credits), day, need.renewal_months)
+pub spec fn is_unmet(demand: Demand, credits: [Credit], day: Date) -> Bool {
+  qualifications.lacks(passes_in(demand.training_id, credits), demand, day)
 }
 
-pub spec fn follows_from(standing: Standing, credits: [Credit]) -> Bool {
-  passes = passes_in(standing.training_id, credits)
-  qualifications.is_latest(standing.held, passes, standing.renewal_months)
-}
-
-pub spec fn need_of(standing: Standing) -> Need {
-  Need { training_id: standing.training_id, renewal_months: standing.renewal_months }
+// Whether it has the period and the dates that go with that day.
+pub spec fn follows_from(standing: Standing, demand: Demand, credits: [Credit], day: Date) -> Bool {
+  cover = Cover { renewal_months: standing.renewal_months, held: standing.held }
+  standing.training_id == demand.training_id
+    and qualifications.is_cover_on(day, cover, passes_in(demand.training_id, credits), demand)
 }
 
 // Whether `a` was never qualified and `b` was, or else `a` lapses first.
