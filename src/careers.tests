@@ -4,7 +4,7 @@ import keys { KeyChecks }
 import server/scenarios
 import ./core/samples { date, day }
 import ./scenes {
-  Company, admin, column, driver, first_aid, hire, move_on, north, schedule, south, warden,
+  Company, admin, clerk, column, driver, first_aid, hire, move_on, north, schedule, south, warden,
 }
 
 with scenarios
@@ -36,7 +36,7 @@ fn pass(employee_id: Int, course_id: Int, on: Str) {
 // Returns each line of the person's list.
 fn list(employee_id: Int, by: Int) -> List<Text> {
   reply = admin().get("/employees/{employee_id}/training?by={day(by)}")
-  column(reply, "required", ["status", "renewal_months", "passed_on", "lapses_on"])
+  column(reply, "required", ["status", "due_on", "renewal_months", "passed_on", "lapses_on"])
 }
 
 // Returns the name and status of each person in `/gaps`.
@@ -73,11 +73,79 @@ test "a move neither makes an earlier refresher late, nor makes a late one count
     }
 
     _ = move_on(ann, day(0), driver, [warden])
-    expect list(ann, 0) == ["current 12 {months(-1)} {months(11)}"]
+    expect list(ann, 0) == ["current null 12 {months(-1)} {months(11)}"]
 
     bo = hire("Bo", company.mia, duty_ids: [warden])
     for (course, ago) in [(full, 40), (refresher, 20)] { pass(bo, course, months(-ago)) }
     _ = move_on(bo, day(-1), driver)
-    expect list(bo, 0) == ["lapsed 36 {months(-40)} {months(-4)}"]
+    expect list(bo, 0) == ["lapsed {day(0)} 36 {months(-40)} {months(-4)}"]
+  })
+}
+
+test "a duty that's to come is an upcoming gap, and is missing when its day comes" {
+  with_company(company => {
+    ann = hire("Ann", company.mia, job_id: clerk)
+    _ = move_on(ann, day(120), clerk, [warden])
+    expect list(ann, 119) == [] and lacking("by={day(119)}") == []
+    expect list(ann, 120) == ["upcoming {day(120)} 12 null null"]
+    expect column(admin().get("/gaps?by={day(120)}"), "employees", ["gaps.0.due_on"]) == [day(120)]
+
+    scenarios.move_clock(24h * 119)
+    expect lacking("") == []
+    scenarios.move_clock(24h)
+    expect list(ann, 120) == ["missing {day(120)} 12 null null"]
+  })
+}
+
+// Ann passed the full course 20 months ago, and becomes a warden too on day 60.
+fn future_warden(company: Company, job_id: Int) -> Int {
+  ann = hire("Ann", company.mia, north, [], job_id)
+  pass(ann, full, months(-20))
+  _ = move_on(ann, day(60), job_id, [warden])
+  ann
+}
+
+test "a stricter period is due on the day of the move, and a driver can refresh before it" {
+  with_company(company => {
+    ann = future_warden(company, driver)
+    expect list(ann, 59) == ["current null 36 {months(-20)} {months(16)}"]
+    expect list(ann, 90) == ["upcoming {day(60)} 12 {months(-20)} {months(-8)}"]
+
+    pass(ann, refresher, day(0))
+    expect list(ann, 90) == ["current null 12 {day(0)} {months(12)}"]
+  })
+}
+
+test "a clerk's refresher is judged by the period of the duty that's to come" {
+  with_company(company => {
+    ann = future_warden(company, clerk)
+    pass(ann, refresher, day(0))
+    expect list(ann, 90) == ["upcoming {day(60)} 12 {months(-20)} {months(-8)}"]
+  })
+}
+
+// Hires a clerk and warden who lapses on that day.
+fn lapsing_warden(name: Str, company: Company, lapse: Int) -> Int {
+  id = hire(name, company.mia, north, [warden], clerk)
+  pass(id, full, months(-12, day(lapse)))
+  id
+}
+
+test "a duty that's dropped on the day of the lapse leaves no gap" {
+  with_company(company => {
+    ann = lapsing_warden("Ann", company, 30)
+    _ = move_on(ann, day(30), clerk)
+    expect list(ann, 60) == ["current null 12 {months(-12, day(30))} {day(30)}"]
+    expect lacking("by={day(60)}") == []
+  })
+}
+
+test "a duty that's dropped after the lapse leaves a gap until then" {
+  with_company(company => {
+    ann = lapsing_warden("Ann", company, 30)
+    _ = move_on(ann, day(40), each(clerk, driver))
+    for by in [35, 60] {
+      expect list(ann, by) == ["expiring {day(30)} 12 {months(-12, day(30))} {day(30)}"]
+    }
   })
 }

@@ -21,7 +21,7 @@ pub fn add_routes(edit router: access.Router) {
 pub data Horizon { by: Date? = none }
 pub Horizon is http.Query { null_is_none = false }
 
-// Only today's jobs and requirements are kept, so there's no true answer about the past.
+// Only today's requirements are kept, so there's no true answer about the past.
 pub fn Horizon.last_day(self, today: Date) -> Date {
   by = @by else today
   if by < today { fail api.bad_field("by", "can't be in the past") }
@@ -35,18 +35,20 @@ data Line {
   status: Status,
   passed_on: Date?,
   lapses_on: Date?,
+  due_on: Date?,
 }
 
 Line is Json { writes_null = true }
 
-fn line(standing: Standing, status: Status, names: Map<Int, Text>) -> Line {
+fn line(standing: Standing, names: Map<Int, Text>) -> Line {
   Line {
     training_id: standing.training_id,
     training: names.get(standing.training_id) else panic("a foreign key keeps each training"),
     renewal_months: standing.renewal_months,
-    status,
+    status: standing.status,
     passed_on: standing.held?.passed_on,
     lapses_on: standing.held?.lapses_on,
+    due_on: standing.due_on,
   }
 }
 
@@ -62,10 +64,10 @@ fn show_training(
 ) -> Training {
   today = api.today()
   by = horizon.last_day(today)
-  [record] =
-    records.load(edit tx, access.roster(user).where("id = {id}"), today) else fail error.not_found()
+  person = access.roster(user).where("id = {id}")
+  [record] = records.load(edit tx, person, today, by) else fail error.not_found()
   names = records.training_names(edit tx)
-  Training { by, required: record.standings.map(each => line(each, each.status(today, by), names)) }
+  Training { by, required: record.standings.map(each => line(each, names)) }
 }
 
 data Lacking is Json { employee_id: Int, name: Text, gaps: List<Line> }
@@ -92,7 +94,7 @@ fn list_gaps(
     employees: lacking.map(record => Lacking {
       employee_id: record.employee_id,
       name: record.name,
-      gaps: record.standings.map(gap => line(gap, gap.status(today, by), names)),
+      gaps: record.standings.map(gap => line(gap, names)),
     }),
   }
 }

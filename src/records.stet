@@ -16,13 +16,14 @@ pub data Record { employee_id: Int, name: Text, posts: Timeline<Post>, standings
 data CreditRow is Row { employee_id: Int, training_id: Int, day: Date, is_refresher: Bool }
 
 // The records are in order of id, and each one's standings in order of urgency.
-pub fn load(edit tx: Tx, people: People, today: Date) -> List<Record> {
+pub fn load(edit tx: Tx, people: People, today: Date, by: Date) -> List<Record> {
   load_with(edit tx, people, (posts, requirements, credits) => {
-    standings.standings_of(posts, requirements, credits, today)
+    standings.standings_of(posts, requirements, credits, today, by)
   })
 }
 
-// Like `load`, for the active employees who are lacking on the day `by`, and with only their gaps.
+// Like `load`, for the active employees who will be lacking by the day `by`, and with only their
+// gaps.
 pub fn load_lacking(edit tx: Tx, people: People, today: Date, by: Date) -> List<Record> {
   var found = load_with(edit tx, people.where("is_active"), (posts, requirements, credits) => {
     standings.gaps_of(posts, requirements, credits, today, by)

@@ -64,11 +64,9 @@ pub proof fn closing_puts_the_lapse_off(
   gap: Standing,
   demand: Demand,
   credits: [Credit],
+  window: Window,
 ) {
-  require every day: Date {
-    if day >= offer.day { standings.follows_from(gap, demand, credits, day) }
-  }
-
+  require standings.is_line(gap, demand, credits, window.today, window.by)
   require every credit in credits { credit.pass.day <= offer.day }  // None is in the future.
 
   spec pass = Pass { day: offer.day, is_refresher: offer.is_refresher }

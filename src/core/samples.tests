@@ -8,11 +8,13 @@ import ./timelines { Change }
 
 pub fn date(text: Str) -> Date { Date.parse(text) else panic("a test's date is valid") }
 
-pub fn until(by: Str) -> Window { Window { today: date("2027-03-01"), by: date(by) } }
+pub fn today() -> Date { date("2027-03-01") }
+
+pub fn until(by: Str) -> Window { Window { today: today(), by: date(by) } }
 
 // The day that's this many days after today.
 pub fn day(number: Int) -> Text {
-  "{date("2027-03-01").plus_days(number) else panic("a test's date is near")}"
+  "{today().plus_days(number) else panic("a test's date is near")}"
 }
 
 // Training 1 is demanded with this period from each of these days. None means it isn't demanded.
@@ -24,13 +26,15 @@ pub fn demand(original: Months?, changes: [(Str, Months?)] = []) -> Demand {
 }
 
 pub fn missing(training_id: Int) -> Standing {
-  Standing { training_id, renewal_months: 12, held: none }
+  Standing { training_id, status: :missing, due_on: today(), renewal_months: 12, held: none }
 }
 
 pub fn lapsing(training_id: Int, on: Str) -> Standing {
   passed_on = date(on).plus_months(-12) else panic("a test's date is recent")
   Standing {
     training_id,
+    status: if date(on) <= today() { :lapsed } else { :expiring },
+    due_on: max(date(on), today()),
     renewal_months: 12,
     held: Qualification { passed_on, lapses_on: date(on) },
   }

@@ -8,7 +8,19 @@ import ./timelines { Timeline }
 // A pass in a course gives one of these for each training that the course satisfies.
 pub data Credit { training_id: Int, pass: Pass }
 
-pub data Standing { training_id: Int, renewal_months: Months?, held: Qualification? }
+pub type Status = missing | lapsed | expiring | upcoming | current
+pub Status is Json
+
+// One line of a report, about the days from today through `by`. `due_on` is the first of those on
+// which the person lacks the training. The period and `held` are as they'd be on that day, or if
+// there's none, on the last that demands it.
+pub data Standing {
+  training_id: Int,
+  status: Status,
+  due_on: Date?,
+  renewal_months: Months?,
+  held: Qualification?,
+}
 
 fn outlook_for(demand: Demand, credits: [Credit]) -> Outlook {
   claim qualifications.is_outlook(result, passes_in(demand.training_id, credits), demand)
@@ -37,59 +49,120 @@ fn outlook_for(demand: Demand, credits: [Credit]) -> Outlook {
   qualifications.outlook_from(own.map(credit => credit.pass), demand)
 }
 
-// Returns none if the training isn't demanded today.
-pub fn standing_with(demand: Demand, credits: [Credit], today: Date) -> Standing? {
-  claim (result is none) == (demand.needs.on(today) is none)
+// Returns none if the training isn't demanded on any day from today through `by`.
+pub fn standing_with(demand: Demand, credits: [Credit], today: Date, by: Date) -> Standing? {
+  require today <= by
+  claim (result is not none) == is_demanded(demand, today, by)
+  claim if result is some(standing) { is_line(standing, demand, credits, today, by) }
 
-  // The dates that are shown are those of the latest pass that counts.
-  claim if result is some(standing) { follows_from(standing, demand, credits, today) }
+  outlook = outlook_for(demand, credits)
+  due_on = first_day_lacking(outlook, today, by)
+  cover = try if due_on is some(day) { outlook.on(day) } else { last_cover(outlook, today, by) }
+  Standing {
+    training_id: demand.training_id,
+    status: status_of(cover.held, due_on, today),
+    due_on,
+    renewal_months: cover.renewal_months,
+    held: cover.held,
+  }
+}
 
-  Cover { renewal_months, held } = try outlook_for(demand, credits).on(today)
-  Standing { training_id: demand.training_id, renewal_months, held }
+fn is_lacking(outlook: Outlook, day: Date) -> Bool {
+  outlook.on(day) is some(cover) and cover.is_lacking_on(day)
+}
+
+fn first_day_lacking(outlook: Outlook, today: Date, by: Date) -> Date? {
+  require today <= by
+  claim if result is some(due_on) { today <= due_on <= by and is_lacking(outlook, due_on) }
+  claim every day: Date {
+    if today <= day <= by and is_lacking(outlook, day) { result is some(due_on) and due_on <= day }
+  }
+
+  // Someone can only begin to lack it when a post begins, or when a pass runs out.
+  starts = outlook.starts(today, by)
+  lapses = starts.filter_map(start => outlook.on(start)?.held?.lapses_on)
+  (starts + lapses).filter(day => today <= day <= by and is_lacking(outlook, day)).min()
+}
+
+// Returns the cover on the last day from today through `by` that has one.
+fn last_cover(outlook: Outlook, today: Date, by: Date) -> Cover? {
+  require today <= by
+  claim (result is none) == every day: Date {
+    if today <= day <= by { outlook.on(day) is none }
+  }
+
+  claim every day: Date {
+    if today <= day <= by and outlook.on(day) is not none {
+      result == outlook.on(day)
+        or any later: Date { day < later <= by and outlook.on(later) is not none }
+    }
+  }
+
+  outlook.on(try outlook.starts(today, by).filter(start => outlook.on(start) is not none).max())
+}
+
+fn status_of(held: Qualification?, due_on: Date?, today: Date) -> Status {
+  day = due_on else return :current
+  if day == today {
+    return if held is none { :missing } else { :lapsed }
+  }
+
+  if held?.lapses_on == day { :expiring } else { :upcoming }
 }
 
 pub fn Standing.is_lacking_on(self, day: Date) -> Bool {
   if @held is some(held) { not held.lasts_through(day) } else { true }
 }
 
-// Sorts the most urgent first: never having been qualified, and then the earliest lapse.
+// Sorts the most urgent first: what's missing today, and then the earliest lapse. An upcoming gap
+// counts as lapsing when it's due.
 pub fn Standing.urgency(self) -> Int {
-  held = @held else return Int.min_value()
-  if held.lapses_on is some(day) { day.day_number() } else { Int.max_value() }
+  if @status is :missing { return Int.min_value() }
+  lapse = if @status is :upcoming { @due_on } else { @held?.lapses_on }
+  if lapse is some(day) { day.day_number() } else { Int.max_value() }
 }
 
 pub proof fn urgency_is_right(a: Standing, b: Standing) {
   claim (a.urgency() < b.urgency()) == is_more_urgent(a, b)
 }
 
-// Where a person stands with each training that they need, most urgent first.
+// Where a person stands with each training that they need on any day from today through `by`, most
+// urgent first.
 pub fn standings_of(
   posts: Timeline<Post>,
   requirements: [Requirement],
   credits: [Credit],
   today: Date,
+  by: Date,
 ) -> List<Standing> {
-  // Whatever is demanded is listed, and nothing else is.
+  require today <= by
+
+  // Whatever is demanded is listed.
   claim if needs.demands_of(posts, requirements) returns demanded {
-    (every demand in demanded {
-      (demand.needs.on(today) is not none)
-        == result.any(each => each.training_id == demand.training_id)
-    })
-      and every standing in result {
-        any demand in demanded { follows_from(standing, demand, credits, today) }
+    every demand in demanded {
+      if is_demanded(demand, today, by) {
+        any standing in result { is_line(standing, demand, credits, today, by) }
       }
+    }
+  }
+
+  // Nothing else is.
+  claim if needs.demands_of(posts, requirements) returns demanded {
+    every standing in result {
+      any demand in demanded { is_line(standing, demand, credits, today, by) }
+    }
   }
 
   claim result.all_distinct(standing => standing.training_id)
   claim is_by_urgency(result)
 
   demanded = needs.demands_of(posts, requirements)
-  var found = demanded.filter_map(demand => standing_with(demand, credits, today))
+  var found = demanded.filter_map(demand => standing_with(demand, credits, today, by))
   found.sort_by(standing => (standing.urgency(), standing.training_id))
   found
 }
 
-// Like `standings_of`, with only those that they lack now or will by the day `by`.
+// Like `standings_of`, with only those that they lack on some day from today through `by`.
 pub fn gaps_of(
   posts: Timeline<Post>,
   requirements: [Requirement],
@@ -97,33 +170,46 @@ pub fn gaps_of(
   today: Date,
   by: Date,
 ) -> List<Standing> {
+  require today <= by
+
   // No gap is hidden, and none is made up.
-  claim if standings_of(posts, requirements, credits, today) returns listed {
-    every each: Standing {
-      result.has(each) == (listed.has(each) and each.is_lacking_on(by))
-    }
+  claim if standings_of(posts, requirements, credits, today, by) returns listed {
+    result == listed.filter(standing => standing.due_on is not none)
   }
 
   claim result.all_distinct(gap => gap.training_id)
   claim is_by_urgency(result)
 
-  var found = standings_of(posts, requirements, credits, today)
-  found.retain(standing => standing.is_lacking_on(by))
+  var found = standings_of(posts, requirements, credits, today, by)
+  found.retain(standing => standing.due_on is not none)
   found
 }
 
-pub type Status = missing | lapsed | expiring | current
-pub Status is Json
+// What a report says of a later day is what it will say when that day comes. So `due_on` is the
+// first day on which the person will be shown as lacking, and they'll be shown the same dates.
+pub proof fn reports_come_true(
+  demand: Demand,
+  credits: [Credit],
+  today: Date,
+  by: Date,
+  day: Date,
+) {
+  require today <= day <= by
 
-pub fn Standing.status(self, today: Date, by: Date) -> Status {
-  claim (result is :current) == not (@is_lacking_on(today) or @is_lacking_on(by))
-  claim (result is :missing) == (@held is none)
-  claim (result is :lapsed) == (@held?.lapses_on is some(day) and day <= today)
-  claim (result is :expiring) == (@held?.lapses_on is some(day) and today < day <= by)
-
-  if @held is none { return :missing }
-  if @is_lacking_on(today) { return :lapsed }
-  if @is_lacking_on(by) { :expiring } else { :current }
+  claim if standing_with(demand, credits, today, by) returns forecast {
+    if standing_with(demand, credits, day, day) returns then {
+      if forecast is some(line) and line.due_on is some(due_on) and due_on <= day {
+        if due_on == day {
+          then is some(shown)
+            and shown.status is :missing | :lapsed
+            and shown.renewal_months == line.renewal_months
+            and shown.held == line.held
+        }
+      } else {
+        if then is some(shown) { shown.status is :current }
+      }
+    }
+  }
 }
 
 // ## The claims' terms
@@ -136,19 +222,75 @@ pub spec fn is_unmet(demand: Demand, credits: [Credit], day: Date) -> Bool {
   qualifications.lacks(passes_in(demand.training_id, credits), demand, day)
 }
 
-// Whether it has the period and the dates that go with that day.
-pub spec fn follows_from(standing: Standing, demand: Demand, credits: [Credit], day: Date) -> Bool {
-  cover = Cover { renewal_months: standing.renewal_months, held: standing.held }
-  standing.training_id == demand.training_id
-    and qualifications.is_cover_on(day, cover, passes_in(demand.training_id, credits), demand)
+spec fn is_demanded(demand: Demand, first: Date, last: Date) -> Bool {
+  any day: Date { first <= day <= last and demand.needs.on(day) is not none }
 }
 
-// Whether `a` was never qualified and `b` was, or else `a` lapses first.
+// Whether it's the right line for this training, in a report on the days from today through `by`.
+pub spec fn is_line(
+  standing: Standing,
+  demand: Demand,
+  credits: [Credit],
+  today: Date,
+  by: Date,
+) -> Bool {
+  is_never_lacking_sooner = every day: Date {
+    if today <= day <= by and is_unmet(demand, credits, day) {
+      standing.due_on is some(due_on) and due_on <= day
+    }
+  }
+
+  has_its_dates = if standing.due_on is some(due_on) {
+    today <= due_on <= by
+      and is_unmet(demand, credits, due_on)
+      and is_as_on(due_on, standing, demand, credits)
+  } else {
+    every day: Date {
+      if is_last_demanded(day, demand, today, by) { is_as_on(day, standing, demand, credits) }
+    }
+  }
+
+  standing.training_id == demand.training_id
+    and is_demanded(demand, today, by)
+    and is_never_lacking_sooner
+    and has_its_dates
+    and has_its_status(standing, today)
+}
+
+spec fn is_last_demanded(day: Date, demand: Demand, today: Date, by: Date) -> Bool {
+  today <= day <= by and demand.needs.on(day) is not none and every later: Date {
+    if day < later <= by { demand.needs.on(later) is none }
+  }
+}
+
+// Whether it has that day's period, and the dates of the latest pass that counts by that period.
+spec fn is_as_on(day: Date, standing: Standing, demand: Demand, credits: [Credit]) -> Bool {
+  cover = Cover { renewal_months: standing.renewal_months, held: standing.held }
+  qualifications.is_cover_on(day, cover, passes_in(demand.training_id, credits), demand)
+}
+
+spec fn has_its_status(standing: Standing, today: Date) -> Bool {
+  Standing { due_on, held, .. } = standing
+  is_due_later = due_on is some(day) and day > today
+  match standing.status {
+    :current => due_on is none
+    :missing => due_on == today and held is none
+    :lapsed => due_on == today and held?.lapses_on is some(lapse) and lapse <= today
+    :expiring => is_due_later and due_on == held?.lapses_on
+    :upcoming => is_due_later and due_on != held?.lapses_on
+  }
+}
+
+spec fn lapse_of(standing: Standing) -> Date? {
+  if standing.status is :upcoming { standing.due_on } else { standing.held?.lapses_on }
+}
+
+// Whether `a` is missing and `b` isn't, or else `a` lapses first.
 pub spec fn is_more_urgent(a: Standing, b: Standing) -> Bool {
-  theirs = b.held else return false
-  own = a.held else return true
-  day = own.lapses_on else return false
-  if theirs.lapses_on is some(other) { day < other } else { true }
+  if b.status is :missing { return false }
+  if a.status is :missing { return true }
+  day = lapse_of(a) else return false
+  if lapse_of(b) is some(other) { day < other } else { true }
 }
 
 spec fn is_by_urgency(standings: [Standing]) -> Bool {

@@ -30,6 +30,26 @@ pub fn Timeline.on(self, day: Date) -> read T {
   if past == 0 { @original } else { @changes[past - 1].value }
 }
 
+// Splits the days from `first` through `last` into runs with no change, and returns the first day
+// of each.
+pub fn Timeline.starts(self, first: Date, last: Date) -> List<Date> {
+  require first <= last
+  claim every start in result { first <= start <= last }
+  claim every day: Date {
+    if first <= day <= last {
+      any start in result { @is_steady(start, day) }
+    }
+  }
+
+  [first] + @changes.map(change => change.day).filter(day => first < day <= last)
+}
+
+pub spec fn Timeline.is_steady(self, first: Date, last: Date) -> Bool {
+  first <= last and every day: Date {
+    if first <= day <= last { identical(@on(day), @on(last)) }
+  }
+}
+
 pub fn Timeline.map<T, U>(self, f: fn(T) -> U) -> Timeline<U> {
   claim every day: Date { identical(result.on(day), f(@on(day))) }
 
