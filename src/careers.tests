@@ -111,6 +111,11 @@ test "a stricter period is due on the day of the move, and a driver can refresh 
     expect list(ann, 59) == ["current null 36 {months(-20)} {months(16)}"]
     expect list(ann, 90) == ["upcoming {day(60)} 12 {months(-20)} {months(-8)}"]
 
+    _ = schedule(refresher, day(60), 1)
+    expect plan(90) == ["{ann} no_class"]
+    _ = schedule(refresher, day(59), 1)
+    expect plan(90) == ["{ann} {day(59)}"]
+
     pass(ann, refresher, day(0))
     expect list(ann, 90) == ["current null 12 {day(0)} {months(12)}"]
   })
@@ -119,6 +124,9 @@ test "a stricter period is due on the day of the move, and a driver can refresh 
 test "a clerk's refresher is judged by the period of the duty that's to come" {
   with_company(company => {
     ann = future_warden(company, clerk)
+    _ = schedule(refresher, day(59), 1)
+    expect plan(90) == ["{ann} no_class"]
+
     pass(ann, refresher, day(0))
     expect list(ann, 90) == ["upcoming {day(60)} 12 {months(-20)} {months(-8)}"]
   })
@@ -147,5 +155,64 @@ test "a duty that's dropped after the lapse leaves a gap until then" {
     for by in [35, 60] {
       expect list(ann, by) == ["expiring {day(30)} 12 {months(-12, day(30))} {day(30)}"]
     }
+
+    for (number, expected) in [(40, "{ann} no_class"), (39, "{ann} {day(39)}")] {
+      _ = schedule(full, day(number), 1)
+      expect plan(35) == [expected] and plan(60) == [expected]
+    }
+  })
+}
+
+test "a class is proposed at most 90 days before an upcoming gap is due" {
+  with_company(company => {
+    ann = hire("Ann", company.mia, job_id: clerk)
+    _ = move_on(ann, day(120), clerk, [warden])
+    _ = schedule(full, day(29), 1)
+    expect plan(120) == ["{ann} no_class"]
+
+    _ = (schedule(full, day(30), 1), schedule(full, day(100), 1))
+    expect plan(120) == ["{ann} {day(30)}"]
+  })
+}
+
+test "an upcoming gap takes its turn by its due date, in the report and for the last seat" {
+  with_company(company => {
+    ann = hire("Ann", company.mia, job_id: clerk)
+    bo = lapsing_warden("Bo", company, 20)
+    _ = schedule(full, day(5), 1)
+    late = move_on(ann, day(40), clerk, [warden])
+    expect lacking("by={day(60)}") == ["Bo expiring", "Ann upcoming"]
+    expect plan(60) == ["{bo} {day(5)}", "{ann} no_seat"]
+
+    _ = (admin().delete("/moves/{late}"), move_on(ann, day(10), clerk, [warden]))
+    expect lacking("by={day(60)}") == ["Ann upcoming", "Bo expiring"]
+    expect plan(60) == ["{ann} {day(5)}", "{bo} no_seat"]
+  })
+}
+
+test "a short spell of cover is planned for, and its proposal outlasts its moves until the next plan" {
+  with_company(company => {
+    ann = hire("Ann", company.mia, job_id: clerk)
+    ids = [move_on(ann, day(20), clerk, [warden]), move_on(ann, day(30), clerk)]
+    _ = schedule(full, day(5), 1)
+    expect list(ann, 60) == ["upcoming {day(20)} 12 null null"]
+    expect plan(60) == ["{ann} {day(5)}"]
+
+    for id in ids { expect admin().delete("/moves/{id}").status() == 204 }
+    expect list(ann, 60) == [] and admin().get("/places").int_at("items.size") == 1
+    expect plan(60) == [] and admin().get("/places").int_at("items.size") == 0
+  })
+}
+
+test "a move to another site changes no place, and the next plan keeps only a confirmed one" {
+  with_company(company => {
+    (ann, bo) = (hire("Ann", company.mia), hire("Bo", company.mia))
+    class = schedule(full, day(20), 2, north)
+    expect plan(0).size == 2 and scenes.book(admin(), class, ann) == 204
+
+    for id in [ann, bo] { _ = move_on(id, day(10), driver, [], south) }
+    expect admin().get("/places").int_at("items.size") == 2
+    expect plan(0) == ["{bo} no_class"]
+    expect column(admin().get("/places"), "items", ["employee_id"]) == ["{ann}"]
   })
 }

@@ -30,65 +30,81 @@ pub data Person {
 // A plan has classes after `today`, for the gaps that will be open by the day `by`.
 pub data Window { today: Date, by: Date }
 
-// Whether a pass in this class would count, and would put the lapse off. Only recorded passes are
-// relied on, so a refresher is never planned on top of a course that someone might fail.
+// Whether a pass in this class is what they need, on its day or when the gap is due, whichever is
+// later. Only recorded passes are relied on, so a refresher is never planned on top of a course
+// that someone might fail.
 pub fn Offer.closes(self, gap: Standing) -> Bool {
   // Nobody is sent to a class in something else, or to a refresher after they've lapsed.
   claim if result {
-    @training_ids.has(gap.training_id) and not (@is_refresher and gap.is_lacking_on(@day))
+    @training_ids.has(gap.training_id) and not (@is_refresher and gap.is_due_by(@day))
   }
 
-  // A full course is always a way back.
-  claim if @training_ids.has(gap.training_id) and not @is_refresher and gap.is_lacking_on(@day) {
-    result
-  }
-
-  // A class before the lapse, even a refresher, will do just when its period runs past the lapse.
-  claim if gap.held?.lapses_on is some(lapse)
-      and @day < lapse
-      and @training_ids.has(gap.training_id) {
-    result == qualifications.is_within(lapse, @day, gap.renewal_months)
+  // A full course is always a way back, for as long as they're lacking.
+  claim if @training_ids.has(gap.training_id) and not @is_refresher and gap.is_due_by(@day) {
+    result == (gap.outlook.on(@day) is some(cover) and cover.is_lacking_on(@day))
   }
 
   if not @training_ids.has(gap.training_id) { return false }
-  held = gap.held else return not @is_refresher
-  lapses_on = held.lapses_on else return false
-  (not @is_refresher or held.lasts_through(@day))
-    and qualifications.earned_on(@day, gap.renewal_months).lasts_through(lapses_on)
+  needed_on = max(@day, gap.due_on else return false)
+  cover = gap.outlook.on(needed_on) else return false
+  cover.is_lacking_on(needed_on)
+    and Pass { day: @day, is_refresher: @is_refresher }.counts_for(cover, gap.outlook)
+    and qualifications.earned_on(@day, cover.renewal_months).lasts_through(needed_on)
 }
 
-// What `closes` means for the employee. It's true just when their pass in that class, once it's
-// recorded, would qualify them on some day that they'd otherwise be lacking.
-pub proof fn closing_puts_the_lapse_off(
+// What `closes` means for the employee.
+pub proof fn closing_ends_the_lack(
   offer: Offer,
   gap: Standing,
+  due_on: Date,
   demand: Demand,
   credits: [Credit],
   window: Window,
 ) {
-  require standings.is_line(gap, demand, credits, window.today, window.by)
+  require standings.is_line(gap, demand, credits, window.today, window.by) and gap.due_on == due_on
+  require offer.training_ids.has(gap.training_id) and offer.day >= window.today
   require every credit in credits { credit.pass.day <= offer.day }  // None is in the future.
 
   spec pass = Pass { day: offer.day, is_refresher: offer.is_refresher }
   spec with_pass = credits + [Credit { training_id: gap.training_id, pass }]
+  spec later = if offer.day > due_on { offer.day } else { due_on }
+
+  // On the later of the two days, they'd lack the training without its pass, and wouldn't with it.
   claim offer.closes(gap)
-    == (offer.training_ids.has(gap.training_id) and any day: Date {
+    == (is_unmet(demand, credits, later) and not is_unmet(demand, with_pass, later))
+
+  // Before it's due, a class will do just when its period runs past that day. That goes for a
+  // refresher too, if the training is demanded on its day.
+  claim if offer.day < due_on
+      and (not offer.is_refresher or demand.needs.on(offer.day) is not none) {
+    offer.closes(gap) == qualifications.is_within(due_on, offer.day, gap.renewal_months)
+  }
+
+  // With no moves, it closes the gap just when it would qualify them on any day that they'd
+  // otherwise be lacking.
+  claim if demand.needs.changes.is_empty() {
+    offer.closes(gap) == any day: Date {
       day >= offer.day and is_unmet(demand, credits, day) and not is_unmet(demand, with_pass, day)
-    })
+    }
+  }
+
+  spec passes = standings.passes_in(gap.training_id, credits)
+  prove standings.passes_in(gap.training_id, with_pass) == passes + [pass]
+  qualifications.one_more_pass(passes, gap.outlook, pass, demand)
 }
 
 pub fn Offer.is_open_to(self, person: Person, today: Date) -> Bool {
   @day > today and (@site_id is none or @site_id == person.sites.on(@day))
 }
 
-// When a class comes for a gap, from best to worst. The first two both come before the lapse, but
+// When a class comes for a gap, from best to worst. The first two both come before it's due, but
 // a pass in the second would itself lapse by the date that was asked about.
 type Timing = lasting | before_lapse | by_the_date | later
 
 fn Offer.timing(self, gap: Standing, by: Date) -> Timing {
   claim Int(result) == lateness(self, gap, by)
 
-  if gap.is_lacking_on(@day) {
+  if gap.is_due_by(@day) {
     return if @day <= by { :by_the_date } else { :later }
   }
 
@@ -99,14 +115,14 @@ fn Offer.timing(self, gap: Standing, by: Date) -> Timing {
   }
 }
 
-// How many days before a lapse its renewal may be proposed.
+// How many days before a gap is due a class may be proposed for it.
 const max_days_early = 90
 
 pub fn Offer.is_too_early_for(self, gap: Standing) -> Bool {
   claim result == is_too_early(self, gap)
 
-  lapse = gap.held?.lapses_on else return false
-  @day.day_number() + max_days_early < lapse.day_number()
+  due_on = gap.due_on else return false
+  @day.day_number() + max_days_early < due_on.day_number()
 }
 
 // Whether the gap is a reason to take the class, which has to close it with better timing than any
@@ -140,7 +156,7 @@ pub fn Person.is_content(self, gap: Standing, window: Window) -> Bool {
     every offer: Offer { not is_wanted(offer, self, gap, @booked, window) }
   }
 
-  best: Timing = if not gap.is_lacking_on(window.today) {
+  best: Timing = if not gap.is_due_by(window.today) {
     :lasting
   } else if window.by > window.today {
     :by_the_date
@@ -167,7 +183,7 @@ pub type Shortlists = Map<GapKind, List<Size>>
 pub data GapKind { training_id: Int, can_refresh: Bool }
 
 pub fn kind_of(gap: Standing, today: Date) -> GapKind {
-  GapKind { training_id: gap.training_id, can_refresh: not gap.is_lacking_on(today) }
+  GapKind { training_id: gap.training_id, can_refresh: not gap.is_due_by(today) }
 }
 
 fn Offer.kinds(self) -> List<GapKind> {
@@ -241,9 +257,9 @@ pub fn best_offer(
   claim is_choice(result, offers, person, gap, window)
 
   // Nobody is left to lapse when there's a class that would prevent it.
-  claim if result is some(at) and gap.is_lacking_on(offers[at].day) {
+  claim if result is some(at) and gap.is_due_by(offers[at].day) {
     every offer in offers {
-      if offer.suits(person, gap, window) { gap.is_lacking_on(offer.day) }
+      if offer.suits(person, gap, window) { gap.is_due_by(offer.day) }
     }
   }
 
@@ -252,9 +268,7 @@ pub fn best_offer(
   claim if result is some(at) {
     every offer in offers {
       every day: Date {
-        if can_take(offer, person, gap, window)
-            and gap.is_lacking_on(day)
-            and day < offers[at].day {
+        if can_take(offer, person, gap, window) and gap.is_due_by(day) and day < offers[at].day {
           days_from(offer.day, day) < 14
         }
       }
@@ -294,11 +308,11 @@ fn soon_enough(candidates: [Size], offers: [Offer], gap: Standing) -> List<Size>
   // One is only left out for an earlier one that stays, so timing still comes first.
   claim every at in candidates {
     result.has(at) or any other in result {
-      gap.is_lacking_on(offers[other].day) and offers[other].day < offers[at].day
+      gap.is_due_by(offers[other].day) and offers[other].day < offers[at].day
     }
   }
 
-  late_days = candidates.map(at => offers[at].day).filter(day => gap.is_lacking_on(day))
+  late_days = candidates.map(at => offers[at].day).filter(day => gap.is_due_by(day))
   earliest = late_days.min() else return candidates
   last_day = earliest.day_number() + max_extra_wait
   candidates.filter(at => offers[at].day.day_number() <= last_day)
@@ -310,12 +324,12 @@ fn soon_enough(candidates: [Size], offers: [Offer], gap: Standing) -> List<Size>
 spec fn days_from(first: Date, last: Date) -> Int { last.day_number() - first.day_number() }
 
 pub spec fn is_too_early(offer: Offer, gap: Standing) -> Bool {
-  gap.held?.lapses_on is some(lapse) and days_from(offer.day, lapse) > 90
+  gap.due_on is some(due_on) and days_from(offer.day, due_on) > 90
 }
 
 // The lower, the better a class's day is for the gap.
 pub spec fn lateness(offer: Offer, gap: Standing, by: Date) -> Int {
-  is_in_time = not gap.is_lacking_on(offer.day)
+  is_in_time = not gap.is_due_by(offer.day)
   if is_in_time and qualifications.is_within(by, offer.day, gap.renewal_months) { return 0 }
   if is_in_time { return 1 }
   if offer.day <= by { 2 } else { 3 }
@@ -365,7 +379,7 @@ pub spec fn is_as_good(
 // Whether `other` rules the class out: the person would already be lacking on its day, and would
 // then wait over 14 days more.
 pub spec fn is_long_after(offer: Offer, other: Offer, gap: Standing) -> Bool {
-  gap.is_lacking_on(other.day) and days_from(other.day, offer.day) > 14
+  gap.is_due_by(other.day) and days_from(other.day, offer.day) > 14
 }
 
 // Whether `choice` is the best of the wanted classes that have a seat, or is none if none has.

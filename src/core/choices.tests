@@ -1,4 +1,4 @@
-import ./samples { date, day, full, lapsing, missing, refresher, until, with_gaps }
+import ./samples { date, day, demand, full, lapsing, missing, refresher, today, until, with_gaps }
 import ./timelines { Change }
 
 // Chooses for the person's first gap.
@@ -78,4 +78,47 @@ test "one short wait doesn't lead to another" {
 test "the 14 days may run past the last date that there is" {
   offers = [full("9999-12-30", [1]), full("9999-12-31", [1, 2])]
   expect choice(with_gaps([missing(1), missing(2)]), offers) == 1
+}
+
+// Someone whose one gap is in a training that's demanded like this, and who may have a full pass.
+fn facing(demanded: Demand, by: Str, passed_on: Str? = none) -> Person {
+  var credits = List<Credit>()
+  if passed_on is some(on) {
+    credits.push(Credit { training_id: 1, pass: Pass { day: date(on), is_refresher: false } })
+  }
+
+  gap = standings.standing_with(demanded, credits, today(), date(by)) else panic("it's demanded")
+  with_gaps([gap])
+}
+
+test "a refresher before the duty begins is judged by the duty's period" {
+  ann = facing(demand(none, [(day(60), 12)]), day(90), "2026-03-31")  // It runs out on day 30.
+  expect choice(ann, [refresher(day(29), [1])], day(90)) == 0
+  expect choice(ann, [refresher(day(30), [1])], day(90)) is none
+}
+
+test "a class doesn't close an upcoming gap if its pass would run out first" {
+  ann = facing(demand(none, [("2027-05-10", 1)]), "2027-05-10")
+  expect choice(ann, [full("2027-04-10", [1])], "2027-05-10") is none
+  expect choice(ann, [full("2027-04-11", [1])], "2027-05-10") == 0
+}
+
+test "whether a pass lasts through `by` goes by the line's period" {
+  ann = facing(demand(none, [("2027-05-01", 3), ("2027-06-01", 36)]), "2027-07-10")
+  expect choice(ann, [full("2027-04-10", [1]), full("2027-04-11", [1])], "2027-07-10") == 1
+}
+
+test "a class after `by` closes a gap only if they'll be lacking on its day" {
+  ann = facing(demand(12, [(day(10), none), (day(20), 12)]), day(0))
+  for (number, is_lacking) in [(9, true), (10, false), (19, false), (20, true)] {
+    expect (choice(ann, [full(day(number), [1])], day(0)) == 0) == is_lacking
+  }
+}
+
+test "the 14-day limit on an upcoming gap begins when it's due" {
+  alone = facing(demand(none, [(day(40), 12)]), day(90))
+  ann = Person { ..alone, gaps: alone.gaps + [missing(2)] }
+  expect choice(ann, [full(day(2), [1]), full(day(39), [1, 2])], day(90)) == 1
+  expect choice(ann, [full(day(40), [1]), full(day(54), [1, 2])], day(90)) == 1
+  expect choice(ann, [full(day(40), [1]), full(day(55), [1, 2])], day(90)) == 0
 }

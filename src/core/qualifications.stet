@@ -188,8 +188,32 @@ pub proof fn one_period_has_no_break(cover: Cover, passes: [Pass], demand: Deman
   }
 }
 
-// The newest pass doesn't change whether any other counts.
-pub proof fn later_pass_changes_nothing(
+// What the newest pass adds to the days that are covered.
+pub proof fn one_more_pass(passes: [Pass], outlook: Outlook, new: Pass, demand: Demand) {
+  require is_outlook(outlook, passes, demand)
+  require every pass in passes { pass.day <= new.day }
+
+  claim every day: Date {
+    lacks(passes, demand, day) == (outlook.on(day) is some(cover) and cover.is_lacking_on(day))
+  }
+
+  claim every day: Date {
+    lacks(passes + [new], demand, day)
+      == (outlook.on(day) is some(cover)
+        and cover.is_lacking_on(day)
+        and not (new.counts_for(cover, outlook) and is_within(day, new.day, cover.renewal_months)))
+  }
+
+  prove every renewal: Months? {
+    every pass in passes + [new] {
+      counts(pass, passes + [new], demand, renewal) == counts(pass, passes, demand, renewal)
+    }
+  } by {
+    later_pass_changes_nothing(pass, passes, new, demand, renewal)
+  }
+}
+
+proof fn later_pass_changes_nothing(
   pass: Pass,
   passes: [Pass],
   new: Pass,

@@ -2,8 +2,8 @@
 import time { Date }
 import ./choices { Offer, Person, Window }
 import ./needs { Demand, Months, Need }
-import ./qualifications { Qualification }
-import ./standings { Standing }
+import ./qualifications { Cover, Qualification }
+import ./standings { Standing, Status }
 import ./timelines { Change }
 
 pub fn date(text: Str) -> Date { Date.parse(text) else panic("a test's date is valid") }
@@ -25,19 +25,18 @@ pub fn demand(original: Months?, changes: [(Str, Months?)] = []) -> Demand {
   Demand { training_id: 1, needs }
 }
 
-pub fn missing(training_id: Int) -> Standing {
-  Standing { training_id, status: :missing, due_on: today(), renewal_months: 12, held: none }
+// A gap in a training that's always demanded, every 12 months.
+fn gap(training_id: Int, status: Status, due_on: Date, held: Qualification?) -> Standing {
+  outlook = timelines.of(some(Cover { renewal_months: 12, held }), [])
+  Standing { training_id, status, due_on, renewal_months: 12, held, outlook }
 }
+
+pub fn missing(training_id: Int) -> Standing { gap(training_id, :missing, today(), none) }
 
 pub fn lapsing(training_id: Int, on: Str) -> Standing {
   passed_on = date(on).plus_months(-12) else panic("a test's date is recent")
-  Standing {
-    training_id,
-    status: if date(on) <= today() { :lapsed } else { :expiring },
-    due_on: max(date(on), today()),
-    renewal_months: 12,
-    held: Qualification { passed_on, lapses_on: date(on) },
-  }
+  status: Status = if date(on) <= today() { :lapsed } else { :expiring }
+  gap(training_id, status, max(date(on), today()), Qualification { passed_on, lapses_on: date(on) })
 }
 
 pub fn full(on: Str, take training_ids: List<Int>, free_seats: Size = 1) -> Offer {

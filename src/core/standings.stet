@@ -20,6 +20,7 @@ pub data Standing {
   due_on: Date?,
   renewal_months: Months?,
   held: Qualification?,
+  outlook: Outlook,  // A plan needs this for its classes' days, which may be after `by`.
 }
 
 fn outlook_for(demand: Demand, credits: [Credit]) -> Outlook {
@@ -64,6 +65,7 @@ pub fn standing_with(demand: Demand, credits: [Credit], today: Date, by: Date) -
     due_on,
     renewal_months: cover.renewal_months,
     held: cover.held,
+    outlook,
   }
 }
 
@@ -110,9 +112,8 @@ fn status_of(held: Qualification?, due_on: Date?, today: Date) -> Status {
   if held?.lapses_on == day { :expiring } else { :upcoming }
 }
 
-pub fn Standing.is_lacking_on(self, day: Date) -> Bool {
-  if @held is some(held) { not held.lasts_through(day) } else { true }
-}
+// A plan times each gap by this, even one that a later move ends.
+pub fn Standing.is_due_by(self, day: Date) -> Bool { @due_on is some(due_on) and due_on <= day }
 
 // Sorts the most urgent first: what's missing today, and then the earliest lapse. An upcoming gap
 // counts as lapsing when it's due.
@@ -255,6 +256,7 @@ pub spec fn is_line(
     and is_never_lacking_sooner
     and has_its_dates
     and has_its_status(standing, today)
+    and qualifications.is_outlook(standing.outlook, passes_in(demand.training_id, credits), demand)
 }
 
 spec fn is_last_demanded(day: Date, demand: Demand, today: Date, by: Date) -> Bool {
