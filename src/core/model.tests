@@ -2,20 +2,35 @@
 // the planner. Its days are counted from today, and every training renews at 12 months.
 import random
 import ./choices { Offer, Person }
+import ./needs { Demand, Need }
 import ./plans
-import ./samples { day, full, lapsing, missing, until, with_gaps }
+import ./qualifications { Pass }
+import ./samples { date, day, full, today, until, with_gaps }
+import ./standings { Credit, Standing }
+import ./timelines { Change }
 
 const never_held = -1000
+const far_off = 1000
 
-data Gap { training: Int, lapse: Int }
-data Class { on: Int, trainings: List<Int>, is_refresher: Bool, seats: Size }
+// An upcoming gap was never held, and is first demanded on the day `lapse`. From the day `ends`, a
+// gap's training is no longer demanded.
+data Gap { training: Int, lapse: Int, is_upcoming: Bool = false, ends: Int = far_off }
+data Class { on: Int, trainings: List<Int>, is_refresher: Bool, seats: Size, site: Int? = none }
 data Place { who: Size, class: Size }
 
-// `gaps` has each person's. A place in `booked` isn't in one of its class's `seats`.
-data World { gaps: List<List<Gap>>, classes: List<Class>, booked: List<Place>, by: Int }
+// `gaps` has each person's. A place in `booked` isn't in one of its class's `seats`. `moves` has
+// the day on which each person goes from site 1 to site 2.
+data World {
+  gaps: List<List<Gap>>,
+  moves: List<Int>,
+  classes: List<Class>,
+  booked: List<Place>,
+  by: Int,
+}
 
 fn Class.closes(self, gap: Gap) -> Bool {
-  @trainings.has(gap.training) and (@on < gap.lapse or not @is_refresher)
+  can_refresh = @on < gap.lapse and not gap.is_upcoming
+  @trainings.has(gap.training) and @on < gap.ends and (can_refresh or not @is_refresher)
 }
 
 fn Class.timing(self, gap: Gap, by: Int) -> Int {
@@ -28,6 +43,8 @@ fn Class.timing(self, gap: Gap, by: Int) -> Int {
 
 fn World.is_reason(self, gap: Gap, place: Place, plan: [Place]) -> Bool {
   class = @classes[place.class]
+  site = if class.on < @moves[place.who] { 1 } else { 2 }
+  if (class.site else site) != site { return false }
   if not class.closes(gap) or gap.lapse - class.on > 90 { return false }
   (@booked + plan).filter(held => held.who == place.who).all(held => {
     other = @classes[held.class]
@@ -109,22 +126,55 @@ fn small_world(edit rng: random.Rng) -> World {
     seats: 1 + rng.below(2),
   })
 
-  World { gaps, classes, booked: [Place { who: 0, class: 0 }], by }
+  World { gaps, moves: List.filled(4, far_off), classes, booked: [Place { who: 0, class: 0 }], by }
 }
+
+// Gives some of the classes a site, and has moves begin or end some of the gaps.
+fn world_with_moves(edit rng: random.Rng) -> World {
+  var world = small_world(edit rng)
+  for edit class in world.classes { class.site = [none, none, some(1), some(2)][rng.below(4)] }
+  for edit move in world.moves { move = rng.below(40) }
+  for edit own in world.gaps {
+    for edit gap in own {
+      gap.is_upcoming = gap.lapse > 0 and rng.below(2) == 0
+      if rng.below(3) == 0 { gap.ends = max(gap.lapse, 0) + 1 + rng.below(25) }
+    }
+  }
+
+  world
+}
+
+fn Gap.real(self, by: Int) -> Standing {
+  need = Need { training_id: @training, renewal_months: 12 }
+  begins = if @is_upcoming { @lapse } else { never_held }
+  needs = timelines.of(none, [change(begins, some(need)), change<Need?>(@ends, none)])
+
+  var credits = List<Credit>()
+  if @lapse != never_held and not @is_upcoming {
+    passed_on = date(day(@lapse)).plus_months(-12) else panic("a test's date is recent")
+    credits.push(Credit {
+      training_id: @training,
+      pass: Pass { day: passed_on, is_refresher: false },
+    })
+  }
+
+  standings.standing_with(Demand { training_id: @training, needs }, credits, today(), date(day(by)))
+    else panic("a gap is demanded")
+}
+
+fn change<T>(number: Int, take value: T) -> Change<T> { Change { day: date(day(number)), value } }
 
 fn World.real_plan(self) -> List<Place> {
   offers = @classes.map(class => Offer {
     ..full(day(class.on), class.trainings, class.seats),
     is_refresher: class.is_refresher,
+    site_id: class.site,
   })
 
-  var people: List<Person> = @gaps.map(own => with_gaps(own.map(gap => {
-    if gap.lapse == never_held {
-      missing(gap.training)
-    } else {
-      lapsing(gap.training, day(gap.lapse))
-    }
-  })))
+  var people = List.filled_by(@gaps.size, who => Person {
+    ..with_gaps(@gaps[who].map(gap => gap.real(@by))),
+    sites: timelines.of(1, [change(@moves[who], 2)]),
+  })
 
   for place in @booked { people[place.who].booked.push(offers[place.class]) }
 
@@ -134,15 +184,16 @@ fn World.real_plan(self) -> List<Place> {
 
 test "a plan agrees with the model" (seed: u64) {
   var rng = random.new(seed)
-  world = small_world(edit rng)
+  world = if each(false, true) { world_with_moves(edit rng) } else { small_world(edit rng) }
   expect world.real_plan() == world.plan().0
 }
 
 test "plans of one, two and three rounds agree with the model" {
   set_time_limit(120s)
+  has_moves = each(false, true)
   var rng = random.new(1), seen = Set<Int>()
   for _ in 0..3000 {
-    world = small_world(edit rng)
+    world = if has_moves { world_with_moves(edit rng) } else { small_world(edit rng) }
     (expected, rounds) = world.plan()
     expect world.real_plan() == expected
     seen.add(rounds)
