@@ -7,6 +7,7 @@ then checks a plan for the whole company against that model. To try another size
 import calendar
 import collections
 import datetime
+import functools
 import os
 import random
 import time
@@ -18,6 +19,7 @@ EMPLOYEES = int(os.environ.get("EMPLOYEES", 5000))
 TRAININGS, SITES, JOBS, DUTIES, MANAGERS = 30, 8, 20, 10, 16
 BY = TODAY + datetime.timedelta(90)
 DISTANT_BY = TODAY + datetime.timedelta(365)  # Many classes are too early for the gaps that this adds.
+FOR_LIFE = 12_000  # months
 rng = random.Random(1)
 
 
@@ -30,6 +32,19 @@ def timed(method, path):
 
 def some(count):
     return rng.randint(1, count)
+
+
+Post = collections.namedtuple("Post", "job_id site_id duties")
+
+
+def some_post(duties):
+    return Post(some(JOBS), some(SITES), frozenset(some(DUTIES) for _ in range(duties)))
+
+
+def some_moves(count):
+    """Returns the day and the post of each, in order. Some are past, and some are after `by`."""
+    days = {TODAY + datetime.timedelta(rng.choice([-some(1500), some(200) - 1])) for _ in range(count)}
+    return [(day, some_post(rng.randrange(4))) for day in sorted(days)]
 
 
 def set_up():
@@ -57,63 +72,100 @@ def set_up():
         for n in range(EMPLOYEES // 10)
     ]
     people = [
-        {"id": n + 1, "job_id": some(JOBS), "site_id": some(SITES), "duties": {some(DUTIES) for _ in range(n % 4)},
+        {"id": n + 1, "original": some_post(n % 4), "moves": some_moves(n % 7),
          "passes": {(TODAY - datetime.timedelta(some(1500)), rng.randrange(len(courses))) for _ in range(30)}}
         for n in range(EMPLOYEES)
     ]
 
     # A request for each of these rows would take minutes.
     sql("copy employee (id, name, job_id, site_id, manager_id, is_active) from stdin",
-        [(p["id"], "Somebody", p["job_id"], p["site_id"], rng.choice(managers), True) for p in people])
-    sql("copy employee_duty from stdin", [(p["id"], duty) for p in people for duty in p["duties"]])
+        [(p["id"], "Somebody", p["original"].job_id, p["original"].site_id, rng.choice(managers), True) for p in people])
+    sql("copy employee_duty from stdin", [(p["id"], duty) for p in people for duty in p["original"].duties])
+    moves = list(enumerate(((p["id"], day, post) for p in people for day, post in p["moves"]), 1))
+    sql("copy move (id, employee_id, day, job_id, site_id) from stdin",
+        [(n, who, day, post.job_id, post.site_id) for n, (who, day, post) in moves])
+    sql("copy move_duty from stdin", [(n, duty) for n, (_, _, post) in moves for duty in post.duties])
     sql("copy pass (employee_id, course_id, day, recorded_by) from stdin",
         [(p["id"], courses[at]["id"], day, 1) for p in people for day, at in p["passes"]])
-    sql("analyze employee, employee_duty, pass, class")
+    sql("analyze employee, employee_duty, move, move_duty, pass, class")
     return managers, requirements, courses, classes, people
 
 
+@functools.cache
 def months_after(day, months):
     year, month = divmod(day.year * 12 + day.month - 1 + months, 12)
     return datetime.date(year, month + 1, min(day.day, calendar.monthrange(year, month + 1)[1]))
 
 
-Gap = collections.namedtuple("Gap", "lapse months")  # `lapse` is None if they were never qualified.
+def post_on(person, day):
+    return next((post for start, post in reversed(person["moves"]) if start <= day), person["original"])
+
+
+def periods_of(post, requirements):
+    """Returns the strictest period of each training that the post demands."""
+    periods = {}
+    for rule in requirements:
+        is_placed = rule.get("job_id", post.job_id) == post.job_id and rule.get("site_id", post.site_id) == post.site_id
+        if is_placed and ("duty_id" not in rule or rule["duty_id"] in post.duties):
+            months = rule["renewal_months"] or FOR_LIFE
+            periods[rule["training_id"]] = min(months, periods.get(rule["training_id"], months))
+    return periods
+
+
+class History:
+    """One person's passes in one training, each a day and whether it's a refresher."""
+
+    def __init__(self, period_on, passes):
+        self.period_on, self.passes = period_on, sorted(passes)
+
+    def lapse(self, months, before=datetime.date.max):
+        """When the latest pass that counts runs out, or None if none counts."""
+        for day, is_refresher in reversed(self.passes):
+            if day < before and (not is_refresher or self.covers(day, self.period_on(day) or months, day)):
+                return months_after(day, months)
+
+    def covers(self, day, months, before=datetime.date.max):
+        return day < (self.lapse(months, before) or day)
+
+    def lacks(self, day):
+        months = self.period_on(day)
+        return months is not None and not self.covers(day, months)
+
+
+Gap = collections.namedtuple("Gap", "status due lapse history")  # `lapse` is None if no pass counts.
 
 
 def model_gaps(person, requirements, courses, by):
     """Returns a Gap for each training that the person will lack."""
-    periods = collections.defaultdict(list)
-    for rule in requirements:
-        is_placed = all(rule.get(field, person[field]) == person[field] for field in ["job_id", "site_id"])
-        if is_placed and ("duty_id" not in rule or rule["duty_id"] in person["duties"]):
-            periods[rule["training_id"]].append(rule["renewal_months"] or 12_000)
+    posts = [person["original"]] + [post for _, post in person["moves"]]
+    periods = {post: periods_of(post, requirements) for post in posts}
     gaps = {}
-    for training, months in periods.items():
-        lapse = None
-        for day, at in sorted(person["passes"]):
-            counts = not courses[at]["is_refresher"] or (lapse and day < lapse)
-            if counts and training in courses[at]["training_ids"]:
-                lapse = months_after(day, min(months))
-        if lapse is None or lapse <= by:
-            gaps[training] = Gap(lapse, min(months))
+    for training in set().union(*periods.values()):
+        history = History(
+            lambda day, training=training: periods[post_on(person, day)].get(training),
+            [(day, courses[at]["is_refresher"]) for day, at in person["passes"] if training in courses[at]["training_ids"]])
+        lapses = [history.lapse(own[training]) for own in periods.values() if training in own]
+        days = [TODAY] + [day for day, _ in person["moves"]] + [day for day in lapses if day]
+        due = min((day for day in days if TODAY <= day <= by and history.lacks(day)), default=None)
+        if due:
+            lapse = history.lapse(history.period_on(due))
+            status = ("lapsed" if lapse else "missing") if due == TODAY else "expiring" if due == lapse else "upcoming"
+            gaps[training] = Gap(status, due, lapse, history)
     return gaps
 
 
 def urgency(gap):
-    return gap.lapse or datetime.date.min
+    return gap.due if gap.status == "upcoming" else gap.lapse or datetime.date.min
 
 
 def check_report(report, gaps):
-    def line(training, gap):
-        status = "missing" if not gap.lapse else "lapsed" if gap.lapse <= TODAY else "expiring"
-        return training, status, gap.lapse and str(gap.lapse)
-
     lacking = sorted((who for who in gaps if gaps[who]), key=lambda who: min(map(urgency, gaps[who].values())))
     assert [person["employee_id"] for person in report] == lacking
     for person in report:
         own = sorted(gaps[person["employee_id"]].items(), key=lambda each: (urgency(each[1]), each[0]))
-        lines = [(gap["training_id"], gap["status"], gap["lapses_on"]) for gap in person["gaps"]]
-        assert lines == [line(*each) for each in own], person
+        lines = [(gap["training_id"], gap["status"], gap["due_on"], gap["lapses_on"]) for gap in person["gaps"]]
+        assert lines == [(training, gap.status, str(gap.due), gap.lapse and str(gap.lapse)) for training, gap in own], person
+    assert len({gap["status"] for person in report for gap in person["gaps"]}) == 4
 
 
 def check_plan(plan, confirmed, gaps, people, courses, classes):
@@ -123,16 +175,15 @@ def check_plan(plan, confirmed, gaps, people, courses, classes):
         course, gap = courses[offer["course_id"]], gaps[who][training]
         if training not in course["training_ids"]:
             return False
-        if gap.lapse is None or gap.lapse <= offer["day"]:
-            return not course["is_refresher"]
-        return months_after(offer["day"], gap.months) > gap.lapse
+        later, without = max(offer["day"], gap.due), gap.history
+        with_pass = History(without.period_on, without.passes + [(offer["day"], course["is_refresher"])])
+        return without.lacks(later) and not with_pass.lacks(later)
 
     def is_for(offer, who, training):
-        lapse = gaps[who][training].lapse
-        return closes(offer, who, training) and (lapse is None or (lapse - offer["day"]).days <= 90)
+        return (gaps[who][training].due - offer["day"]).days <= 90 and closes(offer, who, training)
 
     def is_open(offer, who):
-        return offer["site_id"] in (None, people[who]["site_id"])
+        return offer["site_id"] in (None, post_on(people[who], offer["day"]).site_id)
 
     least_urgent = collections.defaultdict(lambda: datetime.date.min)  # of those proposed for each class
     for place in plan["proposals"]:
@@ -206,6 +257,11 @@ def run():
     check_capacities(confirmed + plan["proposals"], classes)
     for path in ["/employees", "/classes", "/places", "/employees/1/training", "/gaps?by=9999-12-31"]:
         timed("GET", path)
+
+    at_site = [person["id"] for person in people if post_on(person, TODAY).site_id == 1]
+    assert [each["id"] for each in timed("GET", "/employees?site_id=1&limit=500")["items"]] == at_site[:500]
+    check_report(timed("GET", f"/gaps?by={DISTANT_BY}&site_id=1")["employees"], {who: gaps[who] for who in at_site})
+    timed("GET", "/places?site_id=1")
 
 
 with two_servers():
