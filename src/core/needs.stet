@@ -88,15 +88,45 @@ pub fn demands_of(posts: Timeline<Post>, requirements: [Requirement]) -> List<De
   }
 
   needed = posts.map(post => needs_of(post, requirements))
-  var training_ids = Set.of(needed.original.map(need => need.training_id))
-  for change in needed.changes {
-    training_ids.extend(change.value.map(need => need.training_id))
+  training_ids_in(needed).map(training_id => demand_for(training_id, needed))
+}
+
+fn training_ids_in(needed: Timeline<List<Need>>) -> List<Int> {
+  claim result.all_distinct(id => id)
+  claim every day: Date {
+    every need in needed.on(day) { result.has(need.training_id) }
   }
 
-  training_ids.map(training_id => Demand {
-    training_id,
-    needs: needed.map(needs => need_for(training_id, needs)),
-  })
+  var ids = List<Int>()
+  add_ids(edit ids, needed.original)
+  for at, change in needed.changes {
+    invariant every need in needed.original { ids.has(need.training_id) }
+    invariant every seen in needed.changes[..at] {
+      every need in seen.value { ids.has(need.training_id) }
+    }
+
+    add_ids(edit ids, change.value)
+  }
+
+  ids
+}
+
+fn add_ids(edit ids: List<Int>, needs: [Need]) {
+  claim if (old ids).all_distinct(id => id) { ids.all_distinct(id => id) }
+  claim every id: Int {
+    ids.has(id) == ((old ids).has(id) or needs.any(need => need.training_id == id))
+  }
+
+  for need in needs { ids.push_unique(need.training_id) }
+}
+
+fn demand_for(training_id: Int, needed: Timeline<List<Need>>) -> Demand {
+  claim result.training_id == training_id
+  claim every day: Date {
+    result.needs.on(day) == need_for(training_id, needed.on(day))
+  }
+
+  Demand { training_id, needs: needed.map(needs => need_for(training_id, needs)) }
 }
 
 fn need_for(training_id: Int, needs: [Need]) -> Need? {

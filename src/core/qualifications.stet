@@ -59,8 +59,36 @@ pub fn outlook_from(passes: [Pass], demand: Demand) -> Outlook {
   })
 
   in_order = passes.sorted_by(each => each.day)
-  for pass in in_order {
-    outlook = outlook.map(each => each.map(cover => with_pass(cover, pass, outlook)))
+  for at, pass in in_order {
+    invariant is_outlook(outlook, in_order[..at], demand)
+
+    next = outlook.map(each => each.map(cover => with_pass(cover, pass, outlook)))
+    prove in_order[..at + 1] == in_order[..at] + [pass]
+    prove every day: Date {
+      is_cover_on(day, next.on(day), in_order[..at] + [pass], demand)
+    } by {
+      next_cover(in_order[..at], outlook, pass, demand, day)
+    }
+
+    outlook = next
+  }
+
+  prove every renewal: Months? {
+    every pass in passes {
+      counts(pass, in_order, demand, renewal) == counts(pass, passes, demand, renewal)
+    }
+  } by {
+    order_is_ignored(pass, in_order, passes, demand, renewal)
+  }
+
+  prove every renewal: Months? {
+    every pass in passes {
+      if counts(pass, passes, demand, renewal) {
+        any full in passes { not full.is_refresher }
+      }
+    }
+  } by {
+    rests_on_a_full_course(pass, passes, demand, renewal)
   }
 
   outlook
@@ -163,6 +191,16 @@ pub proof fn later_move_changes_nothing(
 
   require before.needs.on(pass.day) is not none or renewal == new_renewal
   claim counts(pass, passes, before, renewal) == counts(pass, passes, after, new_renewal)
+  decreases pass.day.year * 372 + pass.day.month * 31 + pass.day.day
+
+  spec period = period_on(pass.day, before, renewal)
+  prove every earlier in passes {
+    if earlier.day < pass.day {
+      counts(earlier, passes, before, period) == counts(earlier, passes, after, period)
+    }
+  } by {
+    later_move_changes_nothing(earlier, passes, before, after, period, period)
+  }
 }
 
 // What `is_latest` comes to for someone whose passes are all judged by one period, as they are for
@@ -184,6 +222,102 @@ pub proof fn one_period_has_no_break(cover: Cover, passes: [Pass], demand: Deman
   claim if cover.held is some(held) {
     every pass in passes {
       if pass.day > held.passed_on { pass.is_refresher and not held.lasts_through(pass.day) }
+    }
+  }
+
+  prove every last in passes {
+    every pass in passes {
+      if pass.day <= last.day and counts(last, passes, demand, renewal) {
+        is_supported(pass.day, passes, renewal)
+      }
+    }
+  } by {
+    chain_has_no_break(last, pass.day, passes, demand, renewal)
+  }
+}
+
+proof fn chain_has_no_break(
+  last: Pass,
+  day: Date,
+  passes: [Pass],
+  demand: Demand,
+  renewal: Months?,
+) {
+  require every pass in passes { period_on(pass.day, demand, renewal) == renewal }
+  require passes.has(last) and day <= last.day and counts(last, passes, demand, renewal)
+  claim is_supported(day, passes, renewal)
+  decreases last.day.year * 372 + last.day.month * 31 + last.day.day
+
+  prove every earlier in passes {
+    if day <= earlier.day < last.day and counts(earlier, passes, demand, renewal) {
+      is_supported(day, passes, renewal)
+    }
+  } by {
+    chain_has_no_break(earlier, day, passes, demand, renewal)
+  }
+}
+
+proof fn rests_on_a_full_course(pass: Pass, passes: [Pass], demand: Demand, renewal: Months?) {
+  require passes.has(pass) and counts(pass, passes, demand, renewal)
+  claim any full in passes { not full.is_refresher }
+  decreases pass.day.year * 372 + pass.day.month * 31 + pass.day.day
+
+  spec period = period_on(pass.day, demand, renewal)
+  prove every earlier in passes {
+    if earlier.day < pass.day and counts(earlier, passes, demand, period) {
+      any full in passes { not full.is_refresher }
+    }
+  } by {
+    rests_on_a_full_course(earlier, passes, demand, period)
+  }
+}
+
+proof fn order_is_ignored(pass: Pass, a: [Pass], b: [Pass], demand: Demand, renewal: Months?) {
+  require is_permutation(a, b)
+  claim counts(pass, a, demand, renewal) == counts(pass, b, demand, renewal)
+  decreases pass.day.year * 372 + pass.day.month * 31 + pass.day.day
+
+  spec period = period_on(pass.day, demand, renewal)
+  prove every earlier: Pass {
+    if earlier.day < pass.day {
+      counts(earlier, a, demand, period) == counts(earlier, b, demand, period)
+    }
+  } by {
+    order_is_ignored(earlier, a, b, demand, period)
+  }
+}
+
+// `with_pass` keeps a day's cover right.
+proof fn next_cover(passes: [Pass], outlook: Outlook, new: Pass, demand: Demand, day: Date) {
+  require is_outlook(outlook, passes, demand)
+  require every pass in passes { pass.day <= new.day }
+  claim if outlook.on(day) is some(cover) {
+    is_cover_on(day, with_pass(cover, new, outlook), passes + [new], demand)
+  } else {
+    is_cover_on(day, none, passes + [new], demand)
+  }
+
+  prove is_cover_on(day, outlook.on(day), passes, demand)
+
+  if outlook.on(day) is some(cover) {
+    spec renewal = cover.renewal_months
+    prove every pass in passes + [new] {
+      counts(pass, passes + [new], demand, renewal) == counts(pass, passes, demand, renewal)
+    } by {
+      later_pass_changes_nothing(pass, passes, new, demand, renewal)
+    }
+
+    spec own = outlook.on(new.day) else cover
+    prove is_cover_on(new.day, outlook.on(new.day), passes, demand)
+    prove own.renewal_months == period_on(new.day, demand, renewal)
+      and is_latest(own, passes, demand)
+    prove if counts(new, passes, demand, renewal) { new.counts_for(cover, outlook) }
+
+    // A refresher may rest on a pass of its own day, which has earned the same.
+    prove if new.counts_for(cover, outlook) {
+      any pass in passes + [new] {
+        pass.day == new.day and counts(pass, passes, demand, renewal)
+      }
     }
   }
 }

@@ -168,4 +168,20 @@ proof fn deserves_is_right(
   require is_rival(rival, given.offers[place.offer], placed, given.window)
   require answer == is_needed(placed[place.person], given.offers[place.offer], rival, given.window)
   claim answer == given.is_deserved(place, plan)
+
+  spec offer = given.offers[place.offer]
+  prove every who, person in given.people {
+    every gap in person.gaps {
+      choices.is_wanted(offer, person, gap, given.places_of(who, plan), given.window)
+        == choices.is_wanted(offer, placed[who], gap, placed[who].booked, given.window)
+    }
+  }
+
+  prove every person in given.people {
+    every theirs in person.gaps {
+      every gap in given.people[place.person].gaps {
+        standings.is_more_urgent(theirs, gap) == (theirs.urgency() < gap.urgency())
+      }
+    }
+  }
 }

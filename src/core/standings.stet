@@ -83,6 +83,20 @@ fn first_day_lacking(outlook: Outlook, today: Date, by: Date) -> Date? {
   // Someone can only begin to lack it when a post begins, or when a pass runs out.
   starts = outlook.starts(today, by)
   lapses = starts.filter_map(start => outlook.on(start)?.held?.lapses_on)
+  prove every day: Date {
+    every start in starts {
+      if outlook.is_steady(start, day) and is_lacking(outlook, day) {
+        is_lacking(outlook, start)
+          or any lapse in lapses { start < lapse <= day and is_lacking(outlook, lapse) }
+      }
+    }
+  } by {
+    prove outlook.on(start) == outlook.on(day)
+    if outlook.on(start)?.held?.lapses_on is some(lapse) and lapse > start {
+      prove lapses.has(lapse) and outlook.on(lapse) == outlook.on(day)
+    }
+  }
+
   (starts + lapses).filter(day => today <= day <= by and is_lacking(outlook, day)).min()
 }
 
@@ -158,7 +172,16 @@ pub fn standings_of(
   claim is_by_urgency(result)
 
   demanded = needs.demands_of(posts, requirements)
-  var found = demanded.filter_map(demand => standing_with(demand, credits, today, by))
+  var found = List<Standing>()
+  for at, demand in demanded {
+    invariant found.all_distinct(standing => standing.training_id)
+    invariant every standing in found {
+      any seen in demanded[..at] { is_line(standing, seen, credits, today, by) }
+    }
+
+    if standing_with(demand, credits, today, by) is some(standing) { found.push(standing) }
+  }
+
   found.sort_by(standing => (standing.urgency(), standing.training_id))
   found
 }
