@@ -63,7 +63,6 @@ pub fn outlook_from(passes: [Pass], demand: Demand) -> Outlook {
     invariant is_outlook(outlook, in_order[..at], demand)
 
     next = outlook.map(each => each.map(cover => with_pass(cover, pass, outlook)))
-    prove in_order[..at + 1] == in_order[..at] + [pass]
     prove every day: Date {
       is_cover_on(day, next.on(day), in_order[..at] + [pass], demand)
     } by {
