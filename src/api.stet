@@ -69,6 +69,6 @@ pub fn bad_field(field: Str, reason: error.Sentence) -> error.Error {
 }
 
 // The limits for the routes that may work through the whole company at once.
-pub const max_planning_time = 20s
+pub const max_planning_time = 30s
 
 pub fn company_wide() -> http.Options { http.Options { cpu: max_planning_time, memory: 1 << 30 } }
