@@ -54,6 +54,18 @@ test "another team can't tell that someone has a new duty, or has left" {
   })
 }
 
+test "another team can't tell that someone has moved" {
+  set_time_limit(120s)
+  two_worlds.run(with_server, worlds => {
+    company = two_teams()
+    _ = worlds.secretly(
+      owner: company.mia.client,
+      outsiders: [company.max.client, anonymous()],
+      () => scenes.send_move(admin(), ann, "2027-03-01", scenes.clerk, [warden], scenes.south),
+    )
+  })
+}
+
 test "another team can tell that a seat is taken, but not by whom" {
   set_time_limit(120s)
   two_worlds.run(with_server, worlds => {

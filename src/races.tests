@@ -138,3 +138,18 @@ test "someone who is proposed as they leave keeps no seat" {
     expect planned.is_empty() or planned == ["{class}"]
   })
 }
+
+test "a plan sees all of a move or none of it" {
+  with_one_seat(company => {
+    // Only a warden needs the class in fire, and it's at the site that she's leaving.
+    demand(scenes.fire, 12, scenes.warden)
+    _ = schedule(add_course("Fire", [scenes.fire]), "2027-03-11", 1, scenes.north)
+    (planned, _) = at_once(
+      () => plan(company.mia.client),
+      () => scenes.move_on(ann, "2027-03-01", scenes.driver, [scenes.warden], scenes.south),
+    )
+
+    expect planned == ["{class}"] or planned == ["{class}", "no_class"]
+    expect places() == ["{ann} {class} false"]
+  })
+}

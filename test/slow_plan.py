@@ -76,6 +76,11 @@ def record_pass():
     send("DELETE", f"/passes/{add('/passes', employee_id=BO, course_id=1, day=TODAY)['id']}")
 
 
+def record_move():
+    move = add(f"/employees/{BO}/moves", day=TODAY, job_id=2, site_id=2, duty_ids=[])
+    send("DELETE", f"/moves/{move['id']}")
+
+
 def plan_during(*requests):
     """The plan has to be worked out just once, and every one of the requests has to succeed."""
     is_done = threading.Event()
@@ -104,3 +109,5 @@ with two_servers():
     # Postgres can refuse a plan for two requests that it would allow apart, so passes go with each.
     for request in [book, give_up, resize, cancel, leave, plan_for_bo, look]:
         plan_during(request, record_pass)
+    for request in [book, leave]:
+        plan_during(request, record_move)
