@@ -6,7 +6,8 @@
   course 50 months ago and a refresher 30 months ago, both as a clerk, and another 10 months ago as a
   driver (36 months). Today she becomes a warden (12). Judging the first by today's 12 months would
   make the second late too, which rule 14 forbids. So the second still counts. In the same way, one
-  that was taken while she was lacking never comes to count because of a later move.
+  that was taken while she was lacking never comes to count because of a later move. The other way is
+  to judge the first by today's period, and let rule 14 give way.
 
 ## Rules that must always hold
 1. Everything that my posts demand on any day from today through `by` is listed, once, and nothing
@@ -71,6 +72,7 @@ The rest:
 - A person's list is in order of lapse. So a `current` training that stops being demanded before it
   lapses can come ahead of a gap.
 - A training that's lacked, then not, and then lacked again by `by` is one gap, due on the first day.
+  A class in either spell closes it.
 - A booking by hand may be at any site and in any course, whether or not it closes a gap.
 - A past class can still be canceled, and a past place given up. Neither changes any pass.
 - A course can't be changed, and a class can't be moved. To change a requirement, add the new one

@@ -1,7 +1,8 @@
 # Workplace Training Gaps
 
-An HTTP service on Postgres. It works out each employee's required training from their job, site
-and duties, reports who is lacking now or will be by a date, and proposes places in upcoming classes.
+An HTTP service on Postgres. It works out each employee's required training from their job, site and
+duties, which may change on set days, reports who is lacking now or will be by a date, and proposes
+places in upcoming classes.
 
 ## Running it
 `stet build` writes the program to tmp/main. It needs Postgres 14 or later, and creates its own
@@ -42,8 +43,9 @@ whose `manager_id` it is, and an admin's is everyone. A field marked `?` may be 
 | `DELETE` any of those six, by `/:id` | admin | Refused while it's in use |
 | `GET` any of those six | anyone | Lists them |
 | `POST /employees`, `PATCH /employees/:id` | admin | `name`, `job_id`, `site_id`, `duty_ids?`, `manager_id?`, `is_active?` |
-| `GET /employees`, `/employees/:id`, `/employees/:id/passes` | team, trainer | |
-| `GET /employees/:id/training?by=` | team, trainer | All that they need, each `missing`, `lapsed`, `expiring` or `current` |
+| `POST /employees/:id/moves`, `DELETE /moves/:id` | admin | `day`, `job_id`, `site_id`, `duty_ids`. A person has at most one a day |
+| `GET /employees`, `/employees/:id`, `/employees/:id/passes`, `/employees/:id/moves` | team, trainer | |
+| `GET /employees/:id/training?by=` | team, trainer | All that they need on any day from today through `by` |
 | `POST /passes`, `DELETE /passes/:id` | trainer | `employee_id`, `course_id`, `day` |
 | `GET /classes` | anyone | Those from today on, with their `free_seats` |
 | `POST /classes` | trainer | `course_id`, `day`, `capacity`, `site_id?` (none is open to every site) |
@@ -63,15 +65,40 @@ A route that reads a query string refuses a name that it doesn't take, with 400 
 `field`. `POST /proposals` refuses with 400 any body but an empty one or `{}`, and so does a `GET` of
 gaps, of an employee's training or of places.
 
-Today is UTC's. No history of jobs is kept, so today's renewal period judges old refreshers. A new
-duty with a stricter period can make an old refresher late, and dropping the duty makes it count
-again: someone who was `lapsed` is then `current`, with no new pass.
+## Moves and reports
+A *post* is a job, a site and duties. A move gives someone a post from its day, which may be past,
+until their next move. Before their first, they hold their original post. An employee's record and
+the `site_id` filters go by today's post, and today is UTC's. A `PATCH` corrects today's post for all
+the days that it covers, so to change a post from some day on, add a move. Adding or deleting a move
+changes no place.
+
+A refresher is judged by the period that the post on its own day demands, under today's requirements.
+If that post doesn't demand the training, it goes by the period of the day being judged. Someone
+*lacks* a training on a day when that day's post demands it, and their latest pass that counts doesn't
+cover the day, by that post's strictest period.
+
+Each line of a report has `due_on`, the first day from today through `by` on which they lack it, and
+is a gap just when that isn't null. Its `renewal_months`, `passed_on` and `lapses_on` are as they'd be
+on `due_on`, or else on the last of those days that demands it.
+
+| `status` | `due_on` |
+|-|-|
+| `missing` | Today, and no pass counts |
+| `lapsed` | Today, and a pass has run out |
+| `expiring` | Later, on `lapses_on` |
+| `upcoming` | Later, on any other day, as when a move brings the training or a stricter period |
+| `current` | Null |
 
 ## How places are chosen
-Gaps take turns: first those who were never qualified, then the earliest lapse, and among equals the
-person with more gaps. Each gets the best class that still has a seat:
-1. One before the lapse (best of all, one whose pass lasts through `by`), else one by `by`, else a
-   later one.
+A class *closes* a gap if, on the later of its day and `due_on`, the person would lack the training
+without a pass in it, and wouldn't with one. It's *open* to them if it's at their site on its own day,
+or at no site. Moves after `by` count for both. Below, and for order in reports, an `upcoming` gap
+counts as lapsing on its `due_on`.
+
+Gaps take turns: first those that are `missing`, then the earliest lapse, and among equals the person
+with more gaps. Each gets the best open class that still has a seat:
+1. One before the lapse (best of all, one whose pass lasts through `by`, by the line's period), else
+   one by `by`, else a later one.
 2. If the person is already lacking by then, only those at most 14 days after the earliest that they
    could be given.
 3. Among those, the one that closes the most of that person's gaps.
@@ -86,34 +113,45 @@ A later choice can leave an earlier place with nothing to do, or needed only for
 urgent than another that wants the seat. Such places are taken back, and the gaps take another round
 of turns, until there are none.
 
+Plans have two limits, which the owner has accepted:
+- **A gap loses its early class when another gap needs a much later one that closes both with the same
+  timing.** Say Ann has never had first aid or fire. First aid is on day 2, and fire is only taught
+  with first aid, on day 300. With no `by`, she's proposed only day 300, and waits that long for both.
+  A `by` between the two classes gets her the early one too.
+- **A class can close a gap though its pass runs out before `by`.** Only the next renewal is planned.
+  So with a distant `by`, someone can be lacking on `by` though they aren't `unplaced`.
+
 This is greedy, so it may not close the greatest possible number of gaps. An urgent gap takes its
 best class even if another would do, and that seat or day was a later gap's only way to avoid a
-lapse. On four cores, a plan for 20,000 employees with 600,000 passes and 2,000 classes took 4 s, and
-one for 50,000 took 7 s to 17 s, the longer for a more distant `by`.
+lapse. On four cores, a plan for 20,000 employees with 600,000 passes and 2,000 classes took 3 s to
+5 s. With three moves each on average, it took 6 s to 17 s, the longer for a `by` that's years away.
+A plan is stopped after 30 s.
 
 ## What's proved, and what's tested
 ### Proved
 These hold of the functions in src/core/, for whatever rows and dates they're given.
 
 Reports:
-- A person's list has exactly the trainings that are demanded of them, each once, with the
-  strictest period.
-- They're qualified on a day just when a pass that counts hasn't run out by then. A full course
-  always counts, and a refresher only in the period of an earlier pass that counts, in the same
-  training. The dates are those of the latest pass that counts.
-- Their gaps are exactly the trainings on their list that aren't covered on the day `by`, most urgent
-  first.
-- A training is `missing` just when no pass counts, `lapsed` when it ran out today or earlier,
-  `expiring` when it runs out after today and by `by`, and otherwise `current`.
+- A person's list has exactly the trainings that their posts demand on any day from today through
+  `by`, each once.
+- They lack a training on a day just when that day's post demands it, and each pass that counts has
+  run out by that post's strictest period. A full course always counts. A refresher counts only in
+  the period of an earlier pass that counts, in the same training, by the rule above.
+- `due_on` is the first of those days on which they lack it, and the status is as in the table. The
+  period is that day's, or with no `due_on`, that of the last day that demands it. The dates are those
+  of the latest pass that counts by that period.
+- Their gaps are exactly the lines that have a `due_on`, most urgent first.
+- If nothing changes, a report on the day `due_on` shows them `missing` or `lapsed`, with the same
+  period and dates, and none on a day between now and then does.
+- Whether a refresher counts doesn't depend on any later post, if the training was demanded on its day.
 
 Plans:
-- A class is taken to close a gap just when a pass in it, once recorded, would qualify the person on
-  a day that they'd otherwise be lacking. That's for a class that's no earlier than their passes. It
-  doesn't say that they'd be qualified on the day `by`.
-- No class gets more people than its free seats, and nobody gets two classes on one day. Each place
-  is after today, is open to the person's site, and closes a gap of theirs.
+- A class is taken to close a gap just as "How places are chosen" says. That's for a class that's no
+  earlier than today or their passes. It doesn't say that they'd be qualified on the day `by`.
+- No class gets more people than its free seats, and nobody gets two classes on one day. Each place is
+  after today, is at no site or where the person will be on its day, and closes a gap of theirs.
 - No gap is left while a free seat would close it, or would close it with better timing. The seat
-  has to be in a class after today, open to the person's site, on a day that they have free, and not
+  has to be in a class after today, open to the person, on a day that they have free, and not
   too early for the gap.
 - Each proposed place closes some gap that it isn't too early for, with better timing than the
   person's other places do, and no gap in the plan that's more urgent than that one is left wanting
@@ -124,33 +162,35 @@ Plans:
   round's are, it's the plan.
 - The class that's chosen for a gap never leaves it open over 14 days longer than another that was
   available at its turn. That's about the choice: the place can still be taken back, if another gap
-  needs a later class that closes both with the same timing (see NOTES.md).
+  needs a later class that closes both with the same timing (the first limit above).
 - Each place's `closes` has just the gaps that its class closes. `unplaced` has just the gaps that no
-  place closes, old or new. `no_class` means that no class after today, open to their site and not too
+  place closes, old or new. `no_class` means that no class after today, open to them and not too
   early, would close it. `no_seat` means that some would, but each is full or on a day when they have
   another.
 
 The proofs stop at those functions. They don't cover a call that panics or runs out of time or
 memory, and don't say that a plan closes as many gaps as it could.
 That the rounds end is only tested, and so is which goes first of two gaps or classes that tie.
-src/core/model.tests compares 3,000 small plans, of one round or several, with a slow model.
+src/core/model.tests compares 6,000 small plans, of one round or several, with a slow model. Half have
+moves. src/core/report_model.tests compares 3,000 people's reports with one that goes day by day.
 
 ### Checked by the database at every commit
 No class has more places than its capacity, and nobody has two on one day.
 
 ### Only tested
-- Reading the rows that those functions are given, such as free seats and booked places, and saving
-  and sending their answers. That includes leaving out inactive employees, refusing a pass in the
-  future, the order of people in `/gaps`, and that a plan's reply lists no gap twice.
-  test/large_company.py (which needs Python and psql) checks the built server's report and plan for
-  5,000 employees against a plain model.
+- Reading the rows that those functions are given, such as moves, free seats and booked places, and
+  saving and sending their answers. That includes today's post in records, filters and a `PATCH`,
+  leaving out inactive employees, refusing a pass in the future, the order of people in `/gaps`, and
+  that a plan's reply lists no gap twice. test/large_company.py (which needs Python and psql) checks
+  the built server's report and plan for 5,000 employees against a plain model, and
+  slow/twenty_thousand.sh does so for 20,000.
 - Who may see and change what. src/main.tests calls every route as each role and team, and with a
   token that's withdrawn during the request. src/access.tests checks that a manager's replies don't
-  depend on another team's passes, duties or leavers, or on who has a seat. How full a class is isn't
-  secret, and nor are gaps in ids.
+  depend on another team's passes, duties, moves or leavers, or on who has a seat. How full a class is
+  isn't secret, and nor are gaps in ids.
 - Refusing what would be misread. src/api.tests sends names and bodies to each route that reads a
   query string.
-- Requests that race. src/races.tests runs a booking against a plan, and each of them against a cut
-  in capacity and against an employee who is leaving. Other tests race bookings with bookings, and
-  plans with plans. test/slow_plan.py checks that none of those, or a change to a class, makes a slow
-  plan start again.
+- Requests that race. src/races.tests runs a booking against a plan, and each of them against a cut in
+  capacity and against an employee who is leaving, and a plan against a move. Other tests race
+  bookings with bookings, and plans with plans. test/slow_plan.py checks that none of those, or a
+  change to a class, makes a slow plan start again.

@@ -63,7 +63,7 @@ test "the wait has no limit before the lapse, but has after it" {
     == [(0, 0), (0, 1)]
 }
 
-// NOTES.md has an open question about this.
+// README.md gives this as a limit, which the owner has accepted.
 test "a class that another gap needs closes this one too, however late it is" {
   ann = with_gaps([missing(1), missing(2)])
   offers = [full(day(2), [1]), full(day(300), [1, 2])]
