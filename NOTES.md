@@ -1,13 +1,13 @@
 # Notes
 
 ## Open questions
-- **When a refresher that was demanded rests on one that wasn't, which period judges the first?** The
-  one demanded on the second's day, which is taken as "the day being judged". Say Ann passed the full
-  course 50 months ago and a refresher 30 months ago, both as a clerk, and another 10 months ago as a
-  driver (36 months). Today she becomes a warden (12). Judging the first by today's 12 months would
-  make the second late too, which rule 14 forbids. So the second still counts. In the same way, one
-  that was taken while she was lacking never comes to count because of a later move. The other way is
-  to judge the first by today's period, and let rule 14 give way.
+- **What if someone in a class has another place on its new day?** Rescheduling is refused with 409,
+  whether those places are proposed or confirmed. Nobody may have two classes on one day (rule 5 and
+  the database), which outranks the ticket, and the class has to keep its places. So a manager has to
+  give one of the two up first. The other way is to drop one that's only a proposal.
+- **Does a proposal stay if its class goes to another site, or to a day that's no use?** Yes, until
+  the next plan, since the ticket says that a class keeps its places. Rules 5 and 15 are taken to be
+  about the time when a place is proposed, as they are for moves. The other way is to drop it at once.
 
 ## Rules that must always hold
 1. Everything that my posts demand on any day from today through `by` is listed, once, and nothing
@@ -39,6 +39,8 @@
 14. A move never changes whether an earlier refresher counted, if the training was demanded when it
     was taken.
 15. Nobody is proposed a class at a site where they won't be on its day.
+16. Rescheduling a class never costs anyone a confirmed place.
+17. Every place shows its class's day, even if the class is rescheduled during a booking or a plan.
 
 ## Other rules
 The owner has decided these:
@@ -53,6 +55,8 @@ The owner has decided these:
   its other requests wait too.
 - A 503 is acceptable for some of a great many plans that are asked for at once, and for a slow upload
   whose token was revoked meanwhile.
+- A refresher that wasn't demanded is judged by the period of the demanded one that rests on it. So in
+  rule 3, "the day being judged" is then the demanded one's day.
 
 The rest:
 - A pass on 1 March with a period of 12 months covers the end of next February, and lapses on
@@ -66,17 +70,18 @@ The rest:
   is. The gap gets a second only if that one's timing is better, as when it prevents a lapse that the
   first wouldn't. Only the next renewal is planned, however far off `by` is.
 - Today's classes aren't proposed, but places in them are kept and can still be booked.
-- Proposals stay as they are until someone asks again, even if a pass, a post or a move changes. One
-  that was given up may then come back. A confirmed place stays, and still closes its gap, even if a
-  move takes the person to another site.
+- Proposals stay as they are until someone asks again, even if a pass, a post, a move or their class
+  changes. One that was given up may then come back. A confirmed place stays, and still closes its gap,
+  even if a move or rescheduling leaves the person and the class at different sites.
 - A person's list is in order of lapse. So a `current` training that stops being demanded before it
   lapses can come ahead of a gap.
 - A training that's lacked, then not, and then lacked again by `by` is one gap, due on the first day.
   A class in either spell closes it.
 - A booking by hand may be at any site and in any course, whether or not it closes a gap.
 - A past class can still be canceled, and a past place given up. Neither changes any pass.
-- A course can't be changed, and a class can't be moved. To change a requirement, add the new one
-  and delete the old.
+- A past class can't be rescheduled, even to the site that it has. Its capacity can still be set.
+- A course can't be changed, and nor can which course a class is in. To change a requirement, add the
+  new one and delete the old.
 - An inactive employee keeps their passes and moves, and can be given more. They lose their places
   from today on, and are in no report of gaps or plan.
 - A team is a manager's direct reports only.

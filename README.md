@@ -73,9 +73,14 @@ the days that it covers, so to change a post from some day on, add a move. Addin
 changes no place.
 
 A refresher is judged by the period that the post on its own day demands, under today's requirements.
-If that post doesn't demand the training, it goes by the period of the day being judged. Someone
-*lacks* a training on a day when that day's post demands it, and their latest pass that counts doesn't
-cover the day, by that post's strictest period.
+If that post doesn't demand the training, it goes by the period of the day being judged, or if a
+demanded refresher rests on it, by that one's period. Say Ann passed the full course 50 months ago and
+a refresher 30 months ago, both as a clerk who didn't need them, and another 10 months ago as a driver
+(36 months). The first refresher is judged by 36 months, so the second counts, even if she's now a
+warden (12 months).
+
+Someone *lacks* a training on a day when that day's post demands it, and their latest pass that counts
+doesn't cover the day, by that post's strictest period.
 
 Each line of a report has `due_on`, the first day from today through `by` on which they lack it, and
 is a gap just when that isn't null. Its `renewal_months`, `passed_on` and `lapses_on` are as they'd be

@@ -61,7 +61,7 @@ test "a refresher that wasn't demanded is judged by the period of the day being 
   expect lapse_under(demand(12, [("2027-01-01", none)]), passes) == "not demanded"
 }
 
-// NOTES.md has an open question about this.
+// The one that wasn't demanded is judged by the period of the demanded one that rests on it.
 test "a later move doesn't change a demanded refresher by way of one that wasn't demanded" {
   in_time = [full("2023-01-01"), refresher("2024-09-01"), refresher("2026-05-01")]
   expect lapse_under(demand(none, [("2026-01-01", 36), ("2027-03-01", 12)]), in_time)
