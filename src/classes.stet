@@ -1,5 +1,5 @@
-// Trainers schedule classes. One can't be moved, since its places were chosen for its day and site,
-// so they cancel it and add another.
+// Trainers schedule classes, and may reschedule or cancel them.
+import error
 import json { Json }
 import sql { Row }
 import time { Date }
@@ -12,7 +12,7 @@ import ./api { Added, Only, Paging }
 pub fn add_routes(edit router: access.Router) {
   router.read("GET /classes", list_classes)
   router.change("POST /classes", add_class)
-  router.change("PATCH /classes/:id", set_capacity)
+  router.change("PATCH /classes/:id", change_class)
   router.change("DELETE /classes/:id", cancel_class)
 }
 
@@ -44,10 +44,14 @@ fn list_classes(_: User, paging: Paging, _: Only<Paging>) -> Page<Class> {
 
 type Capacity = Int where 0 <= it <= 100_000
 
+fn check_day(day: Date, today: Date) {
+  if day < today { fail api.bad_field("day", "can't be in the past") }
+}
+
 data NewClass is Json { course_id: Int, site_id: Int?, day: Date, capacity: Capacity }
 
 fn add_class(trainer: Trainer, edit tx: Tx, new: NewClass) -> Created<Added> {
-  if new.day < api.today() { fail api.bad_field("day", "can't be in the past") }
+  check_day(new.day, api.today())
   classes = access.classes_to_edit(trainer, access.take_turn(edit tx))
   api.created(tx.execute_one<Int>("""
     insert into {classes} (course_id, site_id, day, capacity)
@@ -55,12 +59,31 @@ fn add_class(trainer: Trainer, edit tx: Tx, new: NewClass) -> Created<Added> {
     """))
 }
 
-data NewCapacity is Json { capacity: Capacity }
+// A field that's left out stays as it is. Only `site_id` may be null, which is `some(none)`.
+data Changes { day: Date?, site_id: Int??, capacity: Capacity? }
+Changes is Json { null_is_none = false }
 
-// The rule class_within_capacity refuses this if more places are already taken.
-fn set_capacity(trainer: Trainer, edit tx: Tx, id: Int, new: NewCapacity) {
+data Details is Row { id: Int, day: Date, site_id: Int?, capacity: Size }
+
+// The class keeps its places, and the database gives them its new day. It refuses the whole change
+// if someone would then have two classes on that day, or the places wouldn't fit the capacity.
+fn change_class(trainer: Trainer, edit tx: Tx, id: Int, changes: Changes) {
   classes = access.classes_to_edit(trainer, access.take_turn(edit tx))
-  tx.must_change("update {classes} set capacity = {new.capacity} where id = {id}")
+  today = api.today()
+  if changes.day is some(day) { check_day(day, today) }
+
+  class = error.found(tx.find<Details>(classes, id))
+  is_rescheduled = changes.day is not none or changes.site_id is not none
+  if is_rescheduled and class.day < today {
+    fail error.conflict("A class whose day is past can't be rescheduled.")
+  }
+
+  tx.save(classes, class, Details {
+    id,
+    day: changes.day else class.day,
+    site_id: changes.site_id else class.site_id,
+    capacity: changes.capacity else class.capacity,
+  })
 }
 
 // Its places go with it.

@@ -142,5 +142,19 @@ pub Migrations is db.Schema {
           primary key (move_id, duty_id))
         """,
     ),
+    // When a class is rescheduled, the database gives its places the new day.
+    db.step(
+      "place_follows_class",
+      """
+        alter table place
+          drop constraint place_day_class_id_fkey,
+          add constraint place_day_class_id_fkey foreign key (day, class_id)
+            references class (day, id) on update cascade on delete cascade not valid
+        """,
+    ).ignorable(),
+    db.step(
+      "validate_place_follows_class",
+      "alter table place validate constraint place_day_class_id_fkey",
+    ).ignorable(),
   ]
 }

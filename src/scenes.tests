@@ -123,6 +123,10 @@ pub fn schedule(course_id: Int, day: Str, capacity: Int, site_id: Int? = none) -
   add("/classes", body.put("site_id", site_id).finish())
 }
 
+pub fn reschedule(client: TestClient, class_id: Int, day: Str) -> Int {
+  client.patch("/classes/{class_id}", json.object().put("day", day).finish()).status()
+}
+
 pub fn book(client: TestClient, class_id: Int, employee_id: Int) -> Int {
   client.put("/classes/{class_id}/places/{employee_id}", "").status()
 }

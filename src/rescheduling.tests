@@ -1,0 +1,195 @@
+// Changing a class's day or site. In each scene, drivers need first aid every 12 months.
+import keys { KeyChecks }
+import sql
+import server/scenarios { Reply, kill, start, wait }
+import server/test_db
+import ./core/samples { day }
+import ./database
+import ./main as server
+import ./scenes {
+  Company, admin, book, column, first_aid, hire, north, reschedule, schedule, south,
+}
+
+with scenarios
+with Keys, KeyChecks = scenes.fake_keys()
+
+const ann = 1
+const bo = 2
+const full = 1
+const class = 1
+
+// Ann is the only employee, and there's no class yet.
+fn with_ann(scene: fn(Company)) {
+  scenes.with_server(() => {
+    company = scenes.set_up_company()
+    _ = scenes.add("/requirements", `{"training_id":1,"job_id":1,"renewal_months":12}`)
+    _ = (scenes.add_course("First aid", [first_aid]), hire("Ann", company.mia))
+    scene(company)
+  })
+}
+
+// Ann and Bo are at North, with no passes. The class is on day 10, with 3 seats.
+fn with_class(site_id: Int, scene: fn(Company)) {
+  with_ann(company => {
+    _ = (hire("Bo", company.mia), schedule(full, day(10), 3, site_id))
+    scene(company)
+  })
+}
+
+fn change(company: Company, body: Str, class_id: Int = class) -> Reply {
+  company.trainer.patch("/classes/{class_id}", body)
+}
+
+fn classes() -> List<Text> {
+  column(admin().get("/classes"), "items", ["id", "site_id", "day", "capacity", "free_seats"])
+}
+
+fn places(path: Str = "/places") -> List<Text> {
+  column(admin().get(path), "items", ["employee_id", "day", "is_confirmed"])
+}
+
+// Returns the employee and day of each proposal, and then the employee and reason of each gap left.
+fn plan(by: Int = 0) -> List<Text> {
+  reply = admin().post("/proposals?by={day(by)}", "")
+  column(reply, "proposals", ["employee_id", "day"])
+    + column(reply, "unplaced", ["employee_id", "reason"])
+}
+
+test "a class takes its proposed and confirmed places to its new day" {
+  with_class(north, company => {
+    expect plan().size == 2 and book(admin(), class, ann) == 204
+    for _ in 0..2 {
+      expect reschedule(company.trainer, class, day(17)) == 204
+      expect classes() == ["{class} {north} {day(17)} 3 1"]
+      expect places() == ["{ann} {day(17)} true", "{bo} {day(17)} false"]
+      expect places("/classes/{class}/places") == places()
+    }
+
+    expect company.trainer.delete("/classes/{class}").status() == 204
+    expect places() == []
+  })
+}
+
+test "a null site opens a class to every site, and a field that's left out stays" {
+  with_class(south, company => {
+    expect plan() == ["{ann} no_class", "{bo} no_class"]
+    expect change(company, `{"site_id":null}`).status() == 204
+    expect classes() == ["{class} null {day(10)} 3 3"]
+    expect plan() == ["{ann} {day(10)}", "{bo} {day(10)}"]
+
+    expect change(company, `{"site_id":1}`).status() == 204
+    expect change(company, `{"capacity":5}`).status() == 204
+    expect classes() == ["{class} {north} {day(10)} 5 3"]
+  })
+}
+
+test "a new day and a new capacity are applied together or not at all" {
+  with_class(north, company => {
+    expect book(admin(), class, ann) == 204 and book(admin(), class, bo) == 204
+    expect change(company, `{"day":"2027-03-21","capacity":1}`).status() == 409
+    expect classes() == ["{class} {north} {day(10)} 3 1"]
+    expect places() == ["{ann} {day(10)} true", "{bo} {day(10)} true"]
+
+    expect change(company, `{"day":"2027-03-21","capacity":2}`).status() == 204
+    expect classes() == ["{class} {north} {day(20)} 2 0"]
+    expect places() == ["{ann} {day(20)} true", "{bo} {day(20)} true"]
+  })
+}
+
+test "a change that's refused, or is empty, leaves the class as it was" {
+  with_class(north, company => {
+    for (body, field) in [
+      (`{"day":"2027-02-28"}`, "day"),
+      (`{"day":null}`, "day"),
+      (`{"capacity":null}`, "capacity"),
+      (`{"day":"2027-03-21","capacity":-1}`, "capacity"),
+      (`{"day":"2027-03-21","capacity":100001}`, "capacity"),
+      (`{"course_id":1}`, "course_id"),
+    ] {
+      reply = change(company, body)
+      expect reply.status() == 400 and reply.text_at("field") == field
+    }
+
+    expect change(company, `{"day":"2027-03-21","site_id":99}`).status() == 409
+    expect reschedule(company.trainer, 99, day(20)) == 404
+    expect change(company, `{}`, 99).status() == 404
+    expect reschedule(company.mia.client, class, day(20)) == 403
+    expect change(company, `{}`).status() == 204
+    expect classes() == ["{class} {north} {day(10)} 3 3"]
+  })
+}
+
+test "a class can be rescheduled to today, and from today" {
+  with_class(north, company => {
+    expect book(admin(), class, ann) == 204
+    for on in [day(0), day(3), "9999-12-31"] {
+      expect reschedule(company.trainer, class, on) == 204
+      expect classes() == ["{class} {north} {on} 3 2"] and places() == ["{ann} {on} true"]
+    }
+  })
+}
+
+test "a class whose day is past can't be rescheduled, but its capacity can be set" {
+  with_class(north, company => {
+    past = schedule(full, day(0), 3, north)
+    expect book(admin(), past, ann) == 204
+    kill()
+    wait(24h)
+    start([])
+
+    expect change(company, `{"capacity":4}`, past).status() == 204
+    expect change(company, `{}`, past).status() == 204
+    expect reschedule(company.trainer, past, day(6)) == 409
+    for body in [`{"site_id":2}`, `{"site_id":null}`, `{"site_id":1,"capacity":5}`] {
+      expect change(company, body, past).status() == 409
+    }
+
+    expect reschedule(company.trainer, past, day(0)) == 400
+    expect places("/classes/{past}/places") == ["{ann} {day(0)} true"]
+    expect test_db.rows("select site_id, capacity from class where id = 2") == [["1", "4"]]
+  })
+}
+
+test "a refresher that's put off until the lapse stays confirmed, but no longer closes the gap" {
+  with_ann(company => {
+    expect scenes.record_pass(admin(), ann, full, "2026-03-31").status() == 201
+    refresher = schedule(scenes.add_course("Again", [first_aid], is_refresher: true), day(20), 3)
+    _ = schedule(full, day(40), 3, north)
+    expect book(admin(), refresher, ann) == 204 and plan(60) == []
+
+    passes = admin().get("/employees/{ann}/passes").body
+    expect reschedule(company.trainer, refresher, day(30)) == 204
+    expect places() == ["{ann} {day(30)} true"]
+    expect admin().get("/employees/{ann}/passes").body == passes
+    expect plan(60) == ["{ann} {day(40)}"]
+    expect places() == ["{ann} {day(30)} true", "{ann} {day(40)} false"]
+  })
+}
+
+test "a class takes its places to another site, and the next plan keeps only a confirmed one" {
+  with_class(north, company => {
+    expect plan().size == 2 and book(admin(), class, ann) == 204
+    expect change(company, `{"site_id":2}`).status() == 204
+    expect places() == ["{ann} {day(10)} true", "{bo} {day(10)} false"]
+    expect plan() == ["{bo} no_class"] and places() == ["{ann} {day(10)} true"]
+  })
+}
+
+const old_rows: Sql = """
+  insert into site (name) values ('North');
+  insert into job (name) values ('Driver');
+  insert into course (name, is_refresher) values ('First aid', false);
+  insert into employee (name, job_id, site_id, is_active)
+    values ('Ann', 1, 1, true), ('Bo', 1, 1, true);
+  insert into class (course_id, site_id, day, capacity) values (1, 1, '2027-03-11', 3);
+  insert into place values (1, '2027-03-11', 1, true), (1, '2027-03-11', 2, false)
+  """
+
+test "a database from before rescheduling keeps its places, and they follow their class" {
+  test_db.run(server.main, database.Migrations.steps[..13], inserts: [old_rows], () => {
+    expect places() == ["{ann} {day(10)} true", "{bo} {day(10)} false"]
+    expect reschedule(admin(), class, day(17)) == 204
+    expect classes() == ["{class} {north} {day(17)} 3 1"]
+    expect places() == ["{ann} {day(17)} true", "{bo} {day(17)} false"]
+  })
+}
