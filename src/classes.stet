@@ -78,12 +78,14 @@ fn change_class(trainer: Trainer, edit tx: Tx, id: Int, changes: Changes) {
     fail error.conflict("A class whose day is past can't be rescheduled.")
   }
 
-  tx.save(classes, class, Details {
-    id,
-    day: changes.day else class.day,
-    site_id: changes.site_id else class.site_id,
-    capacity: changes.capacity else class.capacity,
-  })
+  _ = tx.execute_one<Int>("""
+    update {classes}
+    set day = {changes.day else class.day}, site_id = {changes.site_id else class.site_id},
+      capacity = {changes.capacity else class.capacity}
+    where id = {id} returning id
+    """) catch error.Error { cause: :duplicate("one_class_a_day"), .. } {
+    fail error.conflict("Someone in the class has another class on that day.")
+  }
 }
 
 // Its places go with it.

@@ -193,3 +193,26 @@ test "a database from before rescheduling keeps its places, and they follow thei
     expect places() == ["{ann} {day(17)} true", "{bo} {day(17)} false"]
   })
 }
+
+test "nobody is given two classes on a day, or loses a place to prevent that" {
+  (is_confirmed, is_other_confirmed) = (each(true, false), each(true, false))
+  with_class(north, company => {
+    // Only Ann is a warden, and so needs the other class.
+    scenes.demand(scenes.fire, 12, scenes.warden)
+    expect admin().patch("/employees/{ann}", `{"duty_ids":[1]}`).status() == 204
+    other = schedule(scenes.add_course("Fire", [scenes.fire]), day(20), 3)
+    expect plan().size == 3
+    if is_confirmed { expect book(admin(), class, ann) == 204 }
+    if is_other_confirmed { expect book(admin(), other, ann) == 204 }
+
+    before = (classes(), places())
+    reply = change(company, `{"day":"2027-03-21","site_id":null,"capacity":5}`)
+    expect reply.status() == 409 and (classes(), places()) == before
+    expect reply.text_at("error") == "Someone in the class has another class on that day."
+
+    expect company.mia.client.delete("/classes/{other}/places/{ann}").status() == 204
+    expect reschedule(company.trainer, class, day(20)) == 204
+    expect places() == ["{ann} {day(20)} {is_confirmed}", "{bo} {day(20)} false"]
+    expect book(admin(), other, ann) == 409
+  })
+}
