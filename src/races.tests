@@ -4,8 +4,8 @@ import keys { KeyChecks }
 import tasks
 import server/scenarios { Reply, TestClient }
 import ./scenes {
-  Company, add_course, admin, book, column, demand, first_aid, hire, schedule, set_up_company,
-  with_server,
+  Company, add_course, admin, book, column, demand, first_aid, hire, reschedule, schedule,
+  set_up_company, with_server,
 }
 
 with scenarios
@@ -61,6 +61,9 @@ fn leave(employee_id: Int) -> Int {
 fn places() -> List<Text> {
   column(admin().get("/places"), "items", ["employee_id", "class_id", "is_confirmed"])
 }
+
+// Returns the class and the day of each place.
+fn days() -> List<Text> { column(admin().get("/places"), "items", ["class_id", "day"]) }
 
 fn capacity() -> Int { admin().get("/classes").int_at("items.0.capacity") }
 
@@ -151,5 +154,75 @@ test "a plan sees all of a move or none of it" {
 
     expect planned == ["{class}"] or planned == ["{class}", "no_class"]
     expect places() == ["{ann} {class} false"]
+  })
+}
+
+test "a place that's booked as its class is rescheduled has the new day" {
+  is_proposed = each(false, true)
+  with_one_seat(company => {
+    mia = company.mia.client
+    if is_proposed { expect plan(mia) == ["{class}"] }
+    statuses =
+      at_once(() => book(mia, class, ann), () => reschedule(company.trainer, class, "2027-03-17"))
+    expect statuses == (204, 204)
+    expect places() == ["{ann} {class} true"] and days() == ["{class} 2027-03-17"]
+  })
+}
+
+test "a place that's proposed as its class is rescheduled has the new day" {
+  with_one_seat(company => {
+    (planned, status) = at_once(
+      () => plan(company.mia.client),
+      () => reschedule(company.trainer, class, "2027-03-17"),
+    )
+
+    expect status == 204 and planned == ["{class}"]
+    expect places() == ["{ann} {class} false"] and days() == ["{class} 2027-03-17"]
+  })
+}
+
+test "of a booking and a rescheduling that would share a day, one is refused" {
+  with_one_seat(company => {
+    mia = company.mia.client
+    other = schedule(add_course("Fire", [scenes.fire]), "2027-03-17", 1)
+    expect book(mia, class, ann) == 204
+    statuses =
+      at_once(() => book(mia, other, ann), () => reschedule(company.trainer, class, "2027-03-17"))
+    if statuses == (204, 409) {
+      expect days() == ["{class} 2027-03-10", "{other} 2027-03-17"]
+    } else {
+      expect statuses == (409, 204) and days() == ["{class} 2027-03-17"]
+    }
+  })
+}
+
+test "a plan either sees a confirmed class take a day, or has that refused" {
+  with_one_seat(company => {
+    mia = company.mia.client
+    other = schedule(add_course("Fire", [scenes.fire]), "2027-03-17", 1)
+    expect book(mia, other, ann) == 204
+    (planned, status) =
+      at_once(() => plan(mia), () => reschedule(company.trainer, other, "2027-03-10"))
+    if status == 204 {
+      expect planned == ["no_seat"] and days() == ["{other} 2027-03-10"]
+    } else {
+      expect status == 409 and planned == ["{class}"]
+      expect days() == ["{class} 2027-03-10", "{other} 2027-03-17"]
+    }
+
+    expect places().has("{ann} {other} true")
+  })
+}
+
+test "a new day and a new site that are sent at once are both saved" {
+  with_one_seat(company => {
+    expect book(company.mia.client, class, ann) == 204
+    statuses = at_once(
+      () => reschedule(company.trainer, class, "2027-03-17"),
+      () => admin().patch("/classes/{class}", `{"site_id":2}`).status(),
+    )
+
+    expect statuses == (204, 204) and days() == ["{class} 2027-03-17"]
+    expect column(admin().get("/classes"), "items", ["day", "site_id"]) == ["2027-03-17 2"]
   })
 }

@@ -51,6 +51,11 @@ def resize():
         send("PATCH", f"/classes/{CLASS}", {"capacity": capacity})
 
 
+def reschedule():
+    for days, site in [(9, 1), (7, None)]:
+        send("PATCH", f"/classes/{CLASS}", {"day": TODAY + datetime.timedelta(days), "site_id": site})
+
+
 def cancel():
     other = add("/classes", course_id=1, site_id=2, day=TODAY + datetime.timedelta(8), capacity=1)["id"]
     send("PUT", f"/classes/{other}/places/{BO}")
@@ -107,7 +112,7 @@ with two_servers():
     set_up()
 
     # Postgres can refuse a plan for two requests that it would allow apart, so passes go with each.
-    for request in [book, give_up, resize, cancel, leave, plan_for_bo, look]:
+    for request in [book, give_up, resize, reschedule, cancel, leave, plan_for_bo, look]:
         plan_during(request, record_pass)
     for request in [book, leave]:
         plan_during(request, record_move)
