@@ -79,9 +79,7 @@ The rest:
   A class in either spell closes it.
 - A booking by hand may be at any site and in any course, whether or not it closes a gap.
 - A past class can still be canceled, and a past place given up. Neither changes any pass.
-- A past class can't be rescheduled, even to the site that it has. Its capacity can still be set.
-- A course can't be changed, and nor can which course a class is in. To change a requirement, add the
-  new one and delete the old.
+- A course can't be changed. To change a requirement, add the new one and delete the old.
 - An inactive employee keeps their passes and moves, and can be given more. They lose their places
   from today on, and are in no report of gaps or plan.
 - A team is a manager's direct reports only.

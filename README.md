@@ -49,7 +49,8 @@ whose `manager_id` it is, and an admin's is everyone. A field marked `?` may be 
 | `POST /passes`, `DELETE /passes/:id` | trainer | `employee_id`, `course_id`, `day` |
 | `GET /classes` | anyone | Those from today on, with their `free_seats` |
 | `POST /classes` | trainer | `course_id`, `day`, `capacity`, `site_id?` (none is open to every site) |
-| `PATCH`, `DELETE /classes/:id` | trainer | Sets its `capacity`, or cancels it with its places |
+| `PATCH /classes/:id` | trainer | `day?`, `site_id?` (null opens it to every site), `capacity?` |
+| `DELETE /classes/:id` | trainer | Cancels it with its places |
 | `GET /gaps?by=` | team | Who is lacking now or will be by that day, most urgent first |
 | `POST /proposals?by=` | team | Replaces the team's proposals. Replies with them, and with the gaps left `unplaced`, for `no_class` or `no_seat` |
 | `GET /places` | team | Their places from today on |
@@ -64,6 +65,18 @@ An error is `{"error": …}`. A duplicate, a full class, or an id in a body that
 A route that reads a query string refuses a name that it doesn't take, with 400 and that name in
 `field`. `POST /proposals` refuses with 400 any body but an empty one or `{}`, and so does a `GET` of
 gaps, of an employee's training or of places.
+
+## Rescheduling a class
+A `PATCH` of a class is applied whole or not at all, and a field that's left out stays as it is. The
+class keeps its id, its course and its places, proposed and confirmed, which show the new day at once.
+Nobody gets a new place, and no pass changes. Later plans go by the new day and site, so ask for one
+to replace proposals that no longer suit.
+
+A `day` before today is 400, and so is a null `day` or `capacity`, or any other field. It's 409 if:
+- the class's day is past, and the request has `day` or `site_id`. Its capacity can still be set.
+- someone in the class has another place on the new day, even if either is only proposed. Their
+  manager has to give one up first.
+- the class has more places than the new capacity, or `site_id` names nothing.
 
 ## Moves and reports
 A *post* is a job, a site and duties. A move gives someone a post from its day, which may be past,
@@ -180,7 +193,8 @@ src/core/model.tests compares 6,000 small plans, of one round or several, with a
 moves. src/core/report_model.tests compares 3,000 people's reports with one that goes day by day.
 
 ### Checked by the database at every commit
-No class has more places than its capacity, and nobody has two on one day.
+No class has more places than its capacity, nobody has two on one day, and every place has its class's
+day.
 
 ### Only tested
 - Reading the rows that those functions are given, such as moves, free seats and booked places, and
@@ -195,7 +209,9 @@ No class has more places than its capacity, and nobody has two on one day.
   isn't secret, and nor are gaps in ids.
 - Refusing what would be misread. src/api.tests sends names and bodies to each route that reads a
   query string.
+- Rescheduling, and that it costs nobody a place. src/rescheduling.tests has that, with a database from
+  before it, and test/large_class.py reschedules a class of 100,000 places, which takes about a second.
 - Requests that race. src/races.tests runs a booking against a plan, and each of them against a cut in
-  capacity and against an employee who is leaving, and a plan against a move. Other tests race
+  capacity, a rescheduling and an employee who is leaving, and a plan against a move. Other tests race
   bookings with bookings, and plans with plans. test/slow_plan.py checks that none of those, or a
   change to a class, makes a slow plan start again.
