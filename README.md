@@ -163,32 +163,33 @@ Reports:
   period and dates, and none on a day between now and then does.
 - Whether a refresher counts doesn't depend on any later post, if the training was demanded on its day.
 
-Plans:
-- A class is taken to close a gap just as "How places are chosen" says. That's for a class that's no
-  earlier than today or their passes. It doesn't say that they'd be qualified on the day `by`.
+Plans, in the words of "How places are chosen". A gap *wants* a class that would close it, if none of
+the person's other places closes it with timing as good. The class has to be after today, open to them,
+on a day that they have free, and not too early for the gap.
+- A class closes a gap just as that section says, provided that it isn't before today or before one of
+  their passes. They may still be lacking on the day `by`.
 - No class gets more people than its free seats, and nobody gets two classes on one day. Each place is
   after today, is at no site or where the person will be on its day, and closes a gap of theirs.
-- No gap is left while a free seat would close it, or would close it with better timing. The seat
-  has to be in a class after today, open to the person, on a day that they have free, and not
-  too early for the gap.
-- Each proposed place closes some gap that it isn't too early for, with better timing than the
-  person's other places do, and no gap in the plan that's more urgent than that one is left wanting
-  the class. Such a place is *deserved*.
-- However many rounds it takes, each place in the finished plan was given in its turn: no gap that's
-  ahead of it in the order above could still get one. It was then the best that was left for its gap,
-  by the four steps above. A round doesn't take back a place that's deserved, and if all of the first
-  round's are, it's the plan.
-- The class that's chosen for a gap never leaves it open over 14 days longer than another that was
-  available at its turn. That's about the choice: the place can still be taken back, if another gap
-  needs a later class that closes both with the same timing (the first limit above).
+- No gap is left wanting a class that has a free seat.
+- Each proposed place is *deserved*: one of the person's gaps would want the class if they didn't have
+  it, and no gap in the same plan that's more urgent than that one is left wanting it.
+- Each place was given in its turn, when no gap ahead of it could get one. It was then the best class
+  left for its gap, by the four steps. That holds however many rounds the plan takes.
+- A round takes back only places that aren't deserved. If the first round has none, it's the plan.
+- The class that's chosen for a gap never leaves it open over 14 days longer than another that it could
+  have had at its turn. That place may later be taken back (the first limit above).
 - Each place's `closes` has just the gaps that its class closes. `unplaced` has just the gaps that no
-  place closes, old or new. `no_class` means that no class after today, open to them and not too
-  early, would close it. `no_seat` means that some would, but each is full or on a day when they have
-  another.
+  place closes, old or new.
+- `no_class` means that no class after today, open to them and not too early, would close the gap.
+  `no_seat` means that some would, but each is full or on a day when they have another.
 
-The proofs stop at those functions. They don't cover a call that panics or runs out of time or
-memory, and don't say that a plan closes as many gaps as it could.
-That the rounds end is only tested, and so is which goes first of two gaps or classes that tie.
+**Whether a class counts as coming before the lapse is only tested.** The proofs about plans take that
+answer on trust (`Standing.is_due_by`). So they don't by themselves show that a class in time is
+preferred to a late one, or that the 14-day limit starts on the right day.
+
+The proofs don't cover a call that panics or runs out of time or memory, and don't say that a plan
+closes as many gaps as it could. That the rounds end is only tested, and so is which goes first of two
+gaps or classes that tie.
 src/core/model.tests compares 6,000 small plans, of one round or several, with a slow model. Half have
 moves. src/core/report_model.tests compares 3,000 people's reports with one that goes day by day.
 
