@@ -195,3 +195,39 @@ test "a question that would be misread is refused, and the proposals stay" {
     }
   })
 }
+
+test "a filter that names nothing, or another team, is refused, and the proposals stay" {
+  with_server(() => {
+    company = first_aid_company()
+    Company { mia, max, trainer } = company
+    _ = (hire("Ann", mia), schedule(1, "2027-03-10", 3, north))
+    expect proposed(ask(admin())) == ["Ann 2027-03-10 [1]"]
+
+    for (method, path, list) in [
+      ("GET", "/employees", "items"),
+      ("GET", "/gaps", "employees"),
+      ("POST", "/proposals", "proposals"),
+      ("GET", "/places", "items"),
+    ] {
+      for (client, name) in [
+        (admin(), "site_id"),
+        (admin(), "manager_id"),
+        (mia.client, "site_id"),
+      ] {
+        reply = client.call(method, "{path}?{name}=999999", "")
+        expect reply.status() == 400 and reply.text_at("field") == name
+      }
+
+      for id in [999_999, max.id] {
+        expect mia.client.call(method, "{path}?manager_id={id}", "").status() == 403
+      }
+
+      expect admin().call(method, "{path}?site_id={south}", "").int_at("{list}.size") == 0
+      expect column(admin().get("/places"), "items", ["day"]) == ["2027-03-10"]
+      expect mia.client.call(method, "{path}?manager_id={mia.id}", "").int_at("{list}.size") == 1
+    }
+
+    expect trainer.get("/employees?manager_id={mia.id}").int_at("items.size") == 1
+    expect trainer.get("/gaps?manager_id={mia.id}").status() == 403
+  })
+}
