@@ -2,7 +2,7 @@
 // cover a GET that's added later.
 import keys { KeyChecks }
 import server/scenarios { Reply, anonymous }
-import ./scenes { admin, first_aid, with_server }
+import ./scenes { Company, admin, first_aid, with_server }
 
 with scenarios
 with Keys, KeyChecks = scenes.fake_keys()
@@ -76,6 +76,49 @@ test "a route that reads a query string takes its own names, once each, and refu
           found = verdict(admin().call(method, target, ""))
           if found != if is_fine { "200" } else { "400 for {name}" } {
             wrong.push("{method} {target} {found}")
+          }
+        }
+      }
+    }
+
+    expect wrong == []
+  })
+}
+
+// These name no site and no account.
+const stray_ids = [0, -1, 999_999, Int.max_value()]
+
+test "a filter is only answered if it names something that the caller may ask about" {
+  set_time_limit(120s)
+  with_server(() => {
+    Company { mia, max, trainer } = scenes.set_up_company()
+    (admin_id, trainer_id) = (1, max.id + 1)
+    sites = [scenes.north, scenes.south]
+    accounts = [admin_id, mia.id, max.id, trainer_id]
+
+    var wrong = List<Text>()
+    for (method, path) in questions() {
+      if admin().call(method, "{path}?site_id=1", "").status() == 400 { continue }
+      for (client, own_id) in [(admin(), admin_id), (trainer, trainer_id), (mia.client, mia.id)] {
+        sees_everyone = own_id == admin_id or (own_id == trainer_id and path == "/employees")
+        for id in accounts[..] + stray_ids[..] {
+          for_site = if sites.has(id) { "200" } else { "400 for site_id" }
+          for_manager = if not sees_everyone and id != own_id {
+            "403"
+          } else if accounts.has(id) {
+            "200"
+          } else {
+            "400 for manager_id"
+          }
+
+          for (query, expected) in [
+            ("site_id={id}", for_site),
+            ("site_id={id}&manager_id={own_id}", for_site),
+            ("manager_id={id}", for_manager),
+            ("manager_id={id}&site_id=1", for_manager),
+          ] {
+            found = verdict(client.call(method, "{path}?{query}", ""))
+            if found != expected { wrong.push("{own_id} {method} {path}?{query} {found}") }
           }
         }
       }
