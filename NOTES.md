@@ -33,7 +33,7 @@
 11. Each place in a finished plan was given in its turn, and was then the best left for its gap,
     however many rounds the plan took.
 12. A request that's refused changes nothing, and no part of my question about gaps or proposals is
-    silently ignored.
+    silently ignored. A filter that names nothing, or a team that I may not see, is refused.
 13. What a report says of a later day is what it will say when that day comes, if nothing is changed
     meanwhile: `due_on` is the first day on which the person will be shown as lacking.
 14. A move never changes whether an earlier refresher counted, if the training was demanded when it

@@ -66,6 +66,10 @@ A route that reads a query string refuses a name that it doesn't take, with 400 
 `field`. `POST /proposals` refuses with 400 any body but an empty one or `{}`, and so does a `GET` of
 gaps, of an employee's training or of places.
 
+A `site_id` filter that names no site, or a `manager_id` that names no account, is 400 with that name
+in `field`. But where the caller sees only their own team, any other `manager_id` is 403, whether or
+not it exists.
+
 ## Rescheduling a class
 A `PATCH` of a class is applied whole or not at all, and a field that's left out stays as it is. The
 class keeps its id, its course and its places, proposed and confirmed, which show the new day at once.
@@ -208,8 +212,8 @@ day.
   token that's withdrawn during the request. src/access.tests checks that a manager's replies don't
   depend on another team's passes, duties, moves or leavers, or on who has a seat. How full a class is
   isn't secret, and nor are gaps in ids.
-- Refusing what would be misread. src/api.tests sends names and bodies to each route that reads a
-  query string.
+- Refusing what would be misread. src/api.tests sends names, ids and bodies to each route that reads
+  a query string.
 - Rescheduling, and that it costs nobody a place. src/rescheduling.tests has that, with a database from
   before it, and test/large_class.py reschedules a class of 100,000 places, which takes about a second.
 - Requests that race. src/races.tests runs a booking against a plan, and each of them against a cut in

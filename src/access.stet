@@ -144,15 +144,16 @@ pub type Employees {}
 Employees is tables.Shared { name = "employee" }
 
 // Some employees whom the caller may see. Only this module makes one, and it's the only way to the
-// rows that belong to them.
-pub type People { rows: Editable<Employees> }
+// rows that belong to them. `own_team` is the caller's id, if that team is all that they may see.
+pub type People { rows: Editable<Employees>, own_team: Int? = none }
 
 pub fn everyone(_: Admin) -> People { People { rows: Employees.rows() } }
 
 // Those whose manager the caller is. An administrator's team is the whole company.
 pub fn team(user: User) -> People {
   if user.role >= Int(Role.admin) { return People { rows: Employees.rows() } }
-  People { rows: Employees.rows().where("manager_id = {user.account_id}") }
+  id = user.account_id
+  People { rows: Employees.rows().where("manager_id = {id}"), own_team: id }
 }
 
 // A trainer may look anyone up, in order to record their passes.
@@ -161,7 +162,15 @@ pub fn roster(user: User) -> People {
 }
 
 pub fn People.where(take self, condition: sql.Where<Employees>) -> People {
-  People { rows: @rows.where(condition) }
+  People { rows: @rows.where(condition), own_team: @own_team }
+}
+
+// Returns none if there's no such account. Someone who sees only their own team is refused any
+// other, and so can't tell which accounts there are.
+pub fn People.managed_by(take self, edit tx: Tx, id: Int) -> People? {
+  if @own_team is some(own) and own != id { fail error.forbidden("That isn't your team.") }
+  _ = try tx.one<Int>("select id from {Accounts.rows()} where id = {id}")
+  @where("manager_id = {id}")
 }
 
 pub fn People.employees(self) -> sql.Rows<Employees> { @rows.read_only() }

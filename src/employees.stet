@@ -14,7 +14,7 @@ import ./core/needs { Post }
 import ./moves
 
 pub fn add_routes(edit router: access.Router) {
-  router.read("GET /employees", list_employees)
+  router.query("GET /employees", list_employees)
   router.read("GET /employees/:id", show_employee)
   router.change("POST /employees", add_employee)
   router.change("PATCH /employees/:id", change_employee)
@@ -61,8 +61,16 @@ pub fn rows(people: People, today: Date) -> sql.Rows<Employee> {
 pub data Filter { site_id: Int? = none, manager_id: Int? = none }
 pub Filter is http.Query { null_is_none = false }
 
-pub fn Filter.applied_to(self, take people: People, today: Date) -> People {
+// An id that names nothing is refused, since an empty answer would look like good news.
+pub fn Filter.applied_to(self, edit tx: Tx, take people: People, today: Date) -> People {
+  if @manager_id is some(id) {
+    people =
+      people.managed_by(edit tx, id) else fail api.bad_field("manager_id", "names no account")
+  }
+
   if @site_id is some(id) {
+    site = tx.one<Int>("select id from {access.sites()} where id = {id}")
+    if site is none { fail api.bad_field("site_id", "names no site") }
     people = people.where("""
       {id} = coalesce((
         select move.site_id from {people.moves()}
@@ -71,19 +79,19 @@ pub fn Filter.applied_to(self, take people: People, today: Date) -> People {
       """)
   }
 
-  if @manager_id is some(id) { people = people.where("manager_id = {id}") }
   people
 }
 
 fn list_employees(
   user: User,
+  edit tx: Tx,
   filter: Filter,
   paging: Paging,
   _: Only<Filter, Paging>,
 ) -> Page<Employee> {
   today = api.today()
-  people = filter.applied_to(access.roster(user), today)
-  db.page<Employee>(rows(people, today), "id", paging.page())
+  people = filter.applied_to(edit tx, access.roster(user), today)
+  tx.page<Employee>(rows(people, today), "id", paging.page())
 }
 
 fn show_employee(user: User, id: Int) -> Employee {

@@ -13,7 +13,7 @@ test "a manager sees their own team, and a trainer everyone" {
     expect mia.get("/employees").int_at("items.size") == 1
     expect mia.get("/employees/{ann}").status() == 200
       and mia.get("/employees/{bo}").status() == 404
-    expect mia.get("/employees?manager_id={company.max.id}").int_at("items.size") == 0
+    expect mia.get("/employees?manager_id={company.max.id}").status() == 403
     expect company.trainer.get("/employees").int_at("items.size") == 2
     expect company.trainer.get("/employees?site_id={south}").text_at("items.0.name") == "Bo"
   })

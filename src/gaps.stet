@@ -84,9 +84,9 @@ fn list_gaps(
 ) -> Report {
   today = api.today()
   by = horizon.last_day(today)
+  team = filter.applied_to(edit tx, access.team(user), today)
   names = records.training_names(edit tx)
-  var lacking =
-    records.load_lacking(edit tx, filter.applied_to(access.team(user), today), today, by)
+  var lacking = records.load_lacking(edit tx, team, today, by)
   lacking.sort_by(record => record.standings[0].urgency())
 
   Report {

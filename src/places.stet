@@ -11,7 +11,7 @@ import ./classes { Class }
 import ./employees { Employee, Filter }
 
 pub fn add_routes(edit router: access.Router) {
-  router.read("GET /places", list_upcoming)
+  router.query("GET /places", list_upcoming)
   router.read("GET /classes/:class_id/places", list_in_class)
   router.change("PUT /classes/:class_id/places/:employee_id", confirm)
   router.change("DELETE /classes/:class_id/places/:employee_id", give_up)
@@ -23,14 +23,15 @@ pub Place is Json, Row
 
 fn list_upcoming(
   user: User,
+  edit tx: Tx,
   filter: Filter,
   paging: Paging,
   _: Only<Filter, Paging>,
   _: NoBody,
 ) -> Page<Place> {
   today = api.today()
-  places = filter.applied_to(access.team(user), today).places().where("day >= {today}")
-  db.page<Place>(places, "day, employee_id", paging.page())
+  team = filter.applied_to(edit tx, access.team(user), today)
+  tx.page<Place>(team.places().where("day >= {today}"), "day, employee_id", paging.page())
 }
 
 fn list_in_class(

@@ -30,9 +30,9 @@ fn propose(
 ) -> Plan {
   today = api.today()
   window = Window { today, by: horizon.last_day(today) }
+  team = filter.applied_to(edit tx, access.team(user), today)
 
   places = access.places_to_edit(user, access.take_turn(edit tx))
-  team = filter.applied_to(access.team(user), today)
   tx.execute("""
     delete from {places} where not is_confirmed and day > {today}
       and employee_id in (select employee.id from {team.employees()})
