@@ -1,7 +1,7 @@
 // Changing a class's day or site. In each scene, drivers need first aid every 12 months.
 import keys { KeyChecks }
 import sql
-import server/scenarios { Reply, kill, start, wait }
+import server/scenarios { Reply, TestClient, kill, start, wait }
 import server/test_db
 import ./core/samples { day }
 import ./database
@@ -53,6 +53,11 @@ fn plan(by: Int = 0) -> List<Text> {
   reply = admin().post("/proposals?by={day(by)}", "")
   column(reply, "proposals", ["employee_id", "day"])
     + column(reply, "unplaced", ["employee_id", "reason"])
+}
+
+fn elsewhere(client: TestClient = admin()) -> List<Text> {
+  reply = client.post("/proposals?by={day(60)}", "")
+  column(reply, "elsewhere", ["employee_id", "class_id", "day"])
 }
 
 test "a class takes its proposed and confirmed places to its new day" {
@@ -166,12 +171,107 @@ test "a refresher that's put off until the lapse stays confirmed, but no longer 
   })
 }
 
-test "a class takes its places to another site, and the next plan keeps only a confirmed one" {
+test "a class that goes to another site keeps only its confirmed places" {
   with_class(north, company => {
     expect plan().size == 2 and book(admin(), class, ann) == 204
     expect change(company, `{"site_id":2}`).status() == 204
-    expect places() == ["{ann} {day(10)} true", "{bo} {day(10)} false"]
+    expect places() == ["{ann} {day(10)} true"]
     expect plan() == ["{bo} no_class"] and places() == ["{ann} {day(10)} true"]
+  })
+}
+
+// Ann is proposed the class, which is at North on day 10 and has 3 seats.
+fn with_proposal(scene: fn(Company)) {
+  with_ann(company => {
+    _ = schedule(full, day(10), 3, north)
+    expect plan(60) == ["{ann} {day(10)}"]
+    scene(company)
+  })
+}
+
+test "a proposal is removed when its class goes to another site, even today" {
+  (body, on) = each((`{"day":"2027-03-01","site_id":2}`, 0), (`{"site_id":2}`, 10))
+  with_proposal(company => {
+    _ = schedule(full, day(12), 3, north)
+    expect change(company, body).status() == 204
+    expect places() == [] and classes()[0] == "{class} {south} {day(on)} 3 3"
+    expect plan(60) == ["{ann} {day(12)}"] and elsewhere() == []
+  })
+}
+
+test "a proposal stays if its class is opened to every site, or only changes its day" {
+  (body, on) = each((`{"site_id":null}`, 10), (`{"day":"2027-03-12"}`, 11))
+  with_proposal(company => {
+    expect change(company, body).status() == 204
+    expect places() == ["{ann} {day(on)} false"]
+  })
+}
+
+test "a proposal that's removed needs no seat, and a confirmed place is listed as elsewhere" {
+  with_ann(company => {
+    _ = (
+      hire("Bo", company.max),
+      schedule(full, day(10), 3, north),
+      schedule(full, day(12), 3, north),
+    )
+    expect plan(60).size == 2 and book(admin(), class, ann) == 204
+    expect change(company, `{"site_id":2,"capacity":0}`).status() == 409
+    expect places() == ["{ann} {day(10)} true", "{bo} {day(10)} false"]
+    expect change(company, `{"site_id":2,"capacity":1}`).status() == 204
+    expect places() == ["{ann} {day(10)} true"]
+
+    expect plan(60) == ["{bo} {day(12)}"] and elsewhere() == ["{ann} {class} {day(10)}"]
+    expect elsewhere(company.max.client) == []
+    _ = scenes.move_on(ann, day(10), scenes.driver, site_id: south)
+    expect elsewhere() == []
+  })
+}
+
+test "a proposal that's removed isn't a second class on the new day" {
+  with_proposal(company => {
+    other = schedule(scenes.add_course("Fire", [scenes.fire]), day(20), 3)
+    expect book(admin(), other, ann) == 204
+    expect reschedule(company.trainer, class, day(20)) == 409
+    expect change(company, `{"day":"2027-03-21","site_id":99}`).status() == 409
+    expect places() == ["{ann} {day(10)} false", "{ann} {day(20)} true"]
+    expect change(company, `{"day":"2027-03-21","site_id":2}`).status() == 204
+    expect places() == ["{ann} {day(20)} true"] and places("/classes/{class}/places") == []
+  })
+}
+
+test "a proposal is removed when its class is put off until the person has moved" {
+  with_proposal(company => {
+    _ = scenes.move_on(ann, day(15), scenes.driver, site_id: south)
+    expect reschedule(company.trainer, class, day(14)) == 204
+    expect places() == ["{ann} {day(14)} false"]
+    expect reschedule(company.trainer, class, day(15)) == 204
+    expect places() == []
+  })
+}
+
+test "a plan keeps a proposal in today's class, unless it's at the wrong site" {
+  with_proposal(company => {
+    expect reschedule(company.trainer, class, day(0)) == 204
+    expect plan(60) == [] and places() == ["{ann} {day(0)} false"]
+    _ = scenes.move_on(ann, day(0), scenes.driver, site_id: south)
+    expect places() == ["{ann} {day(0)} false"]
+    expect plan(60) == ["{ann} no_class"] and places() == []
+  })
+}
+
+test "a plan leaves out the places at the wrong site that are past" {
+  with_class(north, company => {
+    expect plan().size == 2 and book(admin(), class, ann) == 204
+    expect reschedule(company.trainer, class, day(0)) == 204
+    for id in [ann, bo] {
+      _ = scenes.move_on(id, day(0), scenes.driver, site_id: south)
+    }
+
+    kill()
+    wait(24h)
+    start([])
+    expect plan(1) == ["{ann} no_class", "{bo} no_class"] and elsewhere() == []
+    expect places("/classes/{class}/places") == ["{ann} {day(0)} true", "{bo} {day(0)} false"]
   })
 }
 
