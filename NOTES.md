@@ -1,13 +1,7 @@
 # Notes
 
 ## Open questions
-- **What if someone in a class has another place on its new day?** Rescheduling is refused with 409,
-  whether those places are proposed or confirmed. Nobody may have two classes on one day (rule 5 and
-  the database), which outranks the ticket, and the class has to keep its places. So a manager has to
-  give one of the two up first. The other way is to drop one that's only a proposal.
-- **Does a proposal stay if its class goes to another site, or to a day that's no use?** Yes, until
-  the next plan, since the ticket says that a class keeps its places. Rules 5 and 15 are taken to be
-  about the time when a place is proposed, as they are for moves. The other way is to drop it at once.
+None.
 
 ## Rules that must always hold
 1. Everything that my posts demand on any day from today through `by` is listed, once, and nothing
@@ -39,8 +33,10 @@
 14. A move never changes whether an earlier refresher counted, if the training was demanded when it
     was taken.
 15. Nobody is proposed a class at a site where they won't be on its day.
-16. Rescheduling a class never costs anyone a confirmed place.
+16. Rescheduling a class never costs anyone a confirmed place, and leaves no proposal in that class
+    for someone who won't be at its site.
 17. Every place shows its class's day, even if the class is rescheduled during a booking or a plan.
+18. A plan never counts on a place at the wrong site without listing it in `elsewhere`.
 
 ## Other rules
 The owner has decided these:
@@ -57,6 +53,8 @@ The owner has decided these:
   whose token was revoked meanwhile.
 - A refresher that wasn't demanded is judged by the period of the demanded one that rests on it. So in
   rule 3, "the day being judged" is then the demanded one's day.
+- Rescheduling is refused if it would give someone two classes on one day, even if either is only
+  proposed, unless the proposal in that class is being removed for its site.
 
 The rest:
 - A pass on 1 March with a period of 12 months covers the end of next February, and lapses on
@@ -69,10 +67,12 @@ The rest:
 - A place that's booked by hand, or proposed for another gap, closes a gap however early or late it
   is. The gap gets a second only if that one's timing is better, as when it prevents a lapse that the
   first wouldn't. Only the next renewal is planned, however far off `by` is.
-- Today's classes aren't proposed, but places in them are kept and can still be booked.
-- Proposals stay as they are until someone asks again, even if a pass, a post, a move or their class
-  changes. One that was given up may then come back. A confirmed place stays, and still closes its gap,
-  even if a move or rescheduling leaves the person and the class at different sites.
+- Today's classes aren't proposed, but they can still be booked. A plan keeps a proposal in one,
+  unless it's at the wrong site.
+- Proposals stay as they are until someone asks again, even if a pass, a post or a move changes. One
+  that was given up may then come back.
+- A class's `PATCH` that has `day` or `site_id` removes its proposals at the wrong site even if those
+  fields don't change. One that has only `capacity` removes none.
 - A person's list is in order of lapse. So a `current` training that stops being demanded before it
   lapses can come ahead of a gap.
 - A training that's lacked, then not, and then lacked again by `by` is one gap, due on the first day.

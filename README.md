@@ -52,7 +52,7 @@ whose `manager_id` it is, and an admin's is everyone. A field marked `?` may be 
 | `PATCH /classes/:id` | trainer | `day?`, `site_id?` (null opens it to every site), `capacity?` |
 | `DELETE /classes/:id` | trainer | Cancels it with its places |
 | `GET /gaps?by=` | team | Who is lacking now or will be by that day, most urgent first |
-| `POST /proposals?by=` | team | Replaces the team's proposals. Replies with them, and with the gaps left `unplaced`, for `no_class` or `no_seat` |
+| `POST /proposals?by=` | team | Replaces the team's proposals. Replies with them, and with the gaps left `unplaced`, for `no_class` or `no_seat`, and the confirmed places that are `elsewhere` |
 | `GET /places` | team | Their places from today on |
 | `GET /classes/:id/places` | team, trainer | Who is in a class |
 | `PUT`, `DELETE /classes/:id/places/:employee_id` | team | Confirms a proposal or books a free seat, or gives the place up |
@@ -72,15 +72,27 @@ not it exists.
 
 ## Rescheduling a class
 A `PATCH` of a class is applied whole or not at all, and a field that's left out stays as it is. The
-class keeps its id, its course and its places, proposed and confirmed, which show the new day at once.
-Nobody gets a new place, and no pass changes. Later plans go by the new day and site, so ask for one
-to replace proposals that no longer suit.
+class keeps its id, its course and its places, which show the new day at once. But if the request has
+`day` or `site_id`, it removes each proposal whose person won't be at the class's site on its day. A
+class with no site suits everyone, and a confirmed place always stays. Nobody gets a new place, and no
+pass changes. Later plans go by the new day and site, so ask for one to replace what no longer suits.
 
 A `day` before today is 400, and so is a null `day` or `capacity`, or any other field. It's 409 if:
 - the class's day is past, and the request has `day` or `site_id`. Its capacity can still be set.
 - someone in the class has another place on the new day, even if either is only proposed. Their
   manager has to give one up first.
 - the class has more places than the new capacity, or `site_id` names nothing.
+
+The proposals that it removes don't count as a second class, or against the capacity.
+
+## Places at the wrong site
+A move or a rescheduling can leave a place in a class at a site where the person won't be on its day.
+A plan removes its team's proposals like that, even in today's classes, and plans those gaps afresh.
+
+A confirmed place stays and still closes its gap, since people do travel, but a plan lists it in
+`elsewhere`. That has each one from today on, for everyone whom the plan was asked about, with or
+without a gap and whatever `by` is. An entry has `employee_id`, `class_id` and `day`, and they're in
+order of day and then employee.
 
 ## Moves and reports
 A *post* is a job, a site and duties. A move gives someone a post from its day, which may be past,
@@ -214,8 +226,11 @@ day.
   isn't secret, and nor are gaps in ids.
 - Refusing what would be misread. src/api.tests sends names, ids and bodies to each route that reads
   a query string.
-- Rescheduling, and that it costs nobody a place. src/rescheduling.tests has that, with a database from
-  before it, and test/large_class.py reschedules a class of 100,000 places, which takes about a second.
+- Rescheduling, and that it costs nobody a confirmed place. src/rescheduling.tests has that, with a
+  database from before it, and test/large_class.py reschedules a class of 100,000 places, which takes
+  a second or two.
+- That a place at the wrong site is removed, or listed in `elsewhere`. src/wrong_sites.tests checks every
+  place after drawn moves, reschedulings, bookings and plans.
 - Requests that race. src/races.tests runs a booking against a plan, and each of them against a cut in
   capacity, a rescheduling and an employee who is leaving, and a plan against a move. Other tests race
   bookings with bookings, and plans with plans. test/slow_plan.py checks that none of those, or a

@@ -161,6 +161,8 @@ pub fn roster(user: User) -> People {
   if user.role >= Int(Role.trainer) { People { rows: Employees.rows() } } else { team(user) }
 }
 
+pub fn whole_roster(_: Trainer) -> People { People { rows: Employees.rows() } }
+
 pub fn People.where(take self, condition: sql.Where<Employees>) -> People {
   People { rows: @rows.where(condition), own_team: @own_team }
 }
@@ -249,6 +251,11 @@ pub fn places_to_edit(user: User, _: SeatsTurn) -> Editable<Places> { team(user)
 
 pub fn everyones_places(admin: Admin, _: SeatsTurn) -> Editable<Places> {
   everyone(admin).all_places()
+}
+
+// A trainer who reschedules a class may remove anyone's proposal, but no confirmed place.
+pub fn everyones_proposals(_: Trainer, _: SeatsTurn) -> Editable<Places> {
+  Places.rows().restrict_to("not is_confirmed")
 }
 
 pub data SeatsTaken { class_id: Int, taken: Int }

@@ -8,6 +8,7 @@ import server/http { Created }
 import server/verbs { Verbs }
 import ./access { Trainer, User }
 import ./api { Added, Only, Paging }
+import ./places { Venue }
 
 pub fn add_routes(edit router: access.Router) {
   router.read("GET /classes", list_classes)
@@ -65,10 +66,12 @@ Changes is Json { null_is_none = false }
 
 data Details is Row { id: Int, day: Date, site_id: Int?, capacity: Size }
 
-// The class keeps its places, and the database gives them its new day. It refuses the whole change
-// if someone would then have two classes on that day, or the places wouldn't fit the capacity.
+// The class keeps its places, apart from proposals at the wrong site, and the database gives them
+// its new day. It refuses the whole change if someone would then have two classes on that day, or
+// the places wouldn't fit the capacity.
 fn change_class(trainer: Trainer, edit tx: Tx, id: Int, changes: Changes) {
-  classes = access.classes_to_edit(trainer, access.take_turn(edit tx))
+  turn = access.take_turn(edit tx)
+  classes = access.classes_to_edit(trainer, turn)
   today = api.today()
   if changes.day is some(day) { check_day(day, today) }
 
@@ -78,10 +81,19 @@ fn change_class(trainer: Trainer, edit tx: Tx, id: Int, changes: Changes) {
     fail error.conflict("A class whose day is past can't be rescheduled.")
   }
 
+  (day, site_id) = (changes.day else class.day, changes.site_id else class.site_id)
+  if is_rescheduled {
+    venue: sql.Rows<Venue> = "select {id} as id, {day}::date as day, {site_id} as site_id"
+    tx.execute("""
+      delete from {access.everyones_proposals(trainer, turn)} where class_id = {id} and employee_id in (
+        select employee_id from {places.at_wrong_site(access.whole_roster(trainer), venue)} wrong
+      )
+      """)
+  }
+
   _ = tx.execute_one<Int>("""
     update {classes}
-    set day = {changes.day else class.day}, site_id = {changes.site_id else class.site_id},
-      capacity = {changes.capacity else class.capacity}
+    set day = {day}, site_id = {site_id}, capacity = {changes.capacity else class.capacity}
     where id = {id} returning id
     """) catch error.Error { cause: :duplicate("one_class_a_day"), .. } {
     fail error.conflict("Someone in the class has another class on that day.")

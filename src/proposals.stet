@@ -1,5 +1,8 @@
 // Proposes places for a team. They're saved and hold their seats, so that two managers can't both
 // be offered the last one.
+import format
+import json { Json }
+import sql { Row }
 import time { Date }
 import server/db { Tx }
 import server/verbs { Verbs }
@@ -11,7 +14,7 @@ import ./core/outcomes { Plan }
 import ./courses
 import ./employees { Filter }
 import ./gaps { Horizon }
-import ./places { Place }
+import ./places { Place, Venue }
 import ./records { Record }
 
 // A repeat just plans again, so it needs no idempotency key.
@@ -19,7 +22,13 @@ pub fn add_routes(edit router: access.Router) {
   router.with(api.company_wide(), group => group.change("POST /proposals", propose, key: :ignored))
 }
 
-// Replaces the team's proposals. Confirmed places stay, and so do those in today's classes.
+// A confirmed place in a class at a site where the person won't be on its day.
+data Elsewhere is Json, Row { employee_id: Int, class_id: Int, day: Date }
+
+data Reply is Json { plan: format.Flat<Plan>, elsewhere: List<Elsewhere> }
+
+// Replaces the team's proposals. Confirmed places stay, and so do those in today's classes that are
+// at the right site.
 fn propose(
   user: User,
   edit tx: Tx,
@@ -27,21 +36,31 @@ fn propose(
   filter: Filter,
   _: Only<Horizon, Filter>,
   _: NoBody,
-) -> Plan {
+) -> Reply {
   today = api.today()
   window = Window { today, by: horizon.last_day(today) }
   team = filter.applied_to(edit tx, access.team(user), today)
 
-  places = access.places_to_edit(user, access.take_turn(edit tx))
+  editable = access.places_to_edit(user, access.take_turn(edit tx))
   tx.execute("""
-    delete from {places} where not is_confirmed and day > {today}
+    delete from {editable} where not is_confirmed and day > {today}
       and employee_id in (select employee.id from {team.employees()})
     """)
+
+  venues: sql.Rows<Venue> = "select id, day, site_id from {access.classes()} where day >= {today}"
+  wrong = places.at_wrong_site(team, venues)
+  tx.execute("""
+    delete from {editable} where not is_confirmed and day = {today}
+      and employee_id in (select employee_id from {wrong} wrong where wrong.day = {today})
+    """)
+
+  // Those that are left are all confirmed.
+  elsewhere = tx.all<Elsewhere>("select * from {wrong} wrong order by day, employee_id")
 
   lacking = records.load_lacking(edit tx, team, today, window.by)
   offers = load_offers(edit tx, today)
   plan = outcomes.plan_for(with_bookings(edit tx, team, lacking, offers, today), offers, window)
-  _ = tx.insert_all(places, plan.proposals.map(each => {
+  _ = tx.insert_all(editable, plan.proposals.map(each => {
     Place {
       class_id: each.class_id,
       day: each.day,
@@ -50,7 +69,7 @@ fn propose(
     }
   }))
 
-  plan
+  Reply { plan: format.Flat(plan), elsewhere }
 }
 
 // These include today's classes, since a place in one may already be closing a gap.

@@ -109,7 +109,7 @@ test "a refresher is proposed before the lapse, and the full course if it's miss
     kill()
     wait(day)
     start([])
-    expect ask(admin()).body == `{"by":"2027-06-30","proposals":[],"unplaced":[]}`
+    expect ask(admin()).body == `{"by":"2027-06-30","proposals":[],"unplaced":[],"elsewhere":[]}`
 
     kill()
     wait(day)
@@ -137,7 +137,8 @@ test "a trainer plans only for their own team, though they can look anyone up" {
   with_server(() => {
     company = first_aid_company()
     _ = (hire("Ann", company.mia), schedule(1, "2027-03-10", 1))
-    expect ask(company.trainer).body == `{"by":"2027-06-30","proposals":[],"unplaced":[]}`
+    expect ask(company.trainer).body
+      == `{"by":"2027-06-30","proposals":[],"unplaced":[],"elsewhere":[]}`
   })
 }
 

@@ -1,5 +1,5 @@
 #!/usr/bin/env python3
-"""Reschedules a class of the greatest capacity, with every seat taken."""
+"""Reschedules a class of the greatest capacity, with every seat taken, and then sends it away."""
 import datetime
 import time
 
@@ -10,7 +10,7 @@ OLD_DAY, NEW_DAY = TODAY + datetime.timedelta(10), TODAY + datetime.timedelta(17
 
 
 def set_up():
-    for path, name in [("/sites", "North"), ("/jobs", "Driver"), ("/trainings", "Fire")]:
+    for path, name in [("/sites", "North"), ("/sites", "South"), ("/jobs", "Driver"), ("/trainings", "Fire")]:
         add(path, name=name)
     add("/courses", name="Fire", is_refresher=False, training_ids=[1])
     add("/classes", course_id=1, day=OLD_DAY, capacity=SEATS)
@@ -34,3 +34,13 @@ with two_servers():
     assert (listed["day"], listed["site_id"], listed["free_seats"]) == (str(NEW_DAY), 1, 0), listed
     counts = sql("select day, count(*), count(*) filter (where is_confirmed) from place group by day")
     assert counts == f"{NEW_DAY}|{SEATS}|{SEATS // 2}\n", counts
+
+    began = time.monotonic()
+    call("PATCH", "/classes/1", {"site_id": 2, "capacity": SEATS // 2})
+    print(f"{SEATS // 2} proposals at the wrong site: {time.monotonic() - began:.2f} s")
+    assert sql("select is_confirmed, count(*) from place group by 1") == f"t|{SEATS // 2}\n"
+
+    began = time.monotonic()
+    elsewhere = call("POST", "/proposals")["elsewhere"]
+    print(f"{SEATS // 2} places elsewhere: {time.monotonic() - began:.2f} s")
+    assert elsewhere == [{"employee_id": who, "class_id": 1, "day": str(NEW_DAY)} for who in range(2, SEATS + 1, 2)]
