@@ -149,22 +149,48 @@ pub fn Offer.is_wanted_by(self, person: Person, gap: Standing, window: Window) -
     and person.booked.all(other => other.day != @day)
 }
 
-// A quick way to tell that no class could help the gap, since it has a place with the best timing
-// that it can get. That's true of most gaps after a plan's first round.
-pub fn Person.is_content(self, gap: Standing, window: Window) -> Bool {
-  claim if result {
-    every offer: Offer { not is_wanted(offer, self, gap, @booked, window) }
+// A run of day numbers, which is empty if `last` comes before `first`.
+pub data Days { first: Int, last: Int }
+
+const no_days = Days { first: 1, last: 0 }
+
+// The only days on which a class could help the gap. After a plan's first round, most gaps have a
+// place with the best timing that they can get, and so have none.
+pub fn Person.days_for(self, gap: Standing, window: Window) -> Days {
+  claim spans(result, self, gap, window)
+
+  due = Int((gap.due_on else return no_days).day_number())
+  var days = Days { first: due - max_days_early, last: Int.max_value() }
+  for done, other in @booked {
+    invariant every offer: Offer {
+      if adds_to(offer, gap, @booked[..done], window.by) { is_on(offer, days) }
+    }
+
+    if not other.closes(gap) { continue }
+    better = days_to_beat(other.timing(gap, window.by), gap, window.by)
+    days = Days { first: max(days.first, better.first), last: min(days.last, better.last) }
   }
 
-  best: Timing = if not gap.is_due_by(window.today) {
-    :lasting
-  } else if window.by > window.today {
-    :by_the_date
-  } else {
-    :later
+  days
+}
+
+// The only days on which a class could have better timing than this.
+fn days_to_beat(timing: Timing, gap: Standing, by: Date) -> Days {
+  claim every offer: Offer {
+    if offer.closes(gap) and lateness(offer, gap, by) < Int(timing) { is_on(offer, result) }
   }
 
-  @booked.any(offer => offer.closes(gap) and Int(offer.timing(gap, window.by)) <= Int(best))
+  due = Int((gap.due_on else return no_days).day_number())
+  in_time = Days { first: Int.min_value(), last: due - 1 }
+  match timing {
+    :lasting => no_days
+    :before_lapse => {
+      months = gap.renewal_months else return in_time
+      Days { ..in_time, first: (by.plus_months(-months) else return in_time).day_number() }
+    }
+    :by_the_date => in_time
+    :later => Days { ..in_time, last: max(in_time.last, by.day_number()) }
+  }
 }
 
 // The lowest is best: by its timing, then by how many gaps it closes, and then the earliest.
@@ -176,9 +202,12 @@ fn Offer.rank(self, person: Person, gap: Standing, by: Date) -> (Int, Int, Date)
   (Int(@timing(gap, by)), -closed, @day)
 }
 
-// The positions of the offers that are worth trying for each kind of gap. With this, a gap isn't
-// compared with every class in the company.
-pub type Shortlists = Map<GapKind, List<Size>>
+// The offers that are worth trying for each kind of gap, in order of day and then of position. With
+// this, a gap isn't compared with every class in the company.
+pub type Shortlists = Map<GapKind, List<Listed>>
+
+// An offer's day number, and its position.
+pub data Listed { day: Int, at: Size }
 
 pub data GapKind { training_id: Int, can_refresh: Bool }
 
@@ -207,39 +236,76 @@ pub fn shortlists_of(offers: [Offer]) -> Shortlists {
 
   var shortlists = Shortlists()
   for at, offer in offers {
-    invariant indexes(shortlists, offers[..at])
+    invariant has_just(shortlists, offers[..at])
 
-    add_to(edit shortlists, offer.kinds(), at)
+    add_to(edit shortlists, offer.kinds(), Listed { day: offer.day.day_number(), at })
   }
+
+  for _, edit listed in shortlists { listed.sort_by(each => each.day) }
 
   shortlists
 }
 
-fn add_to(edit shortlists: Shortlists, kinds: [GapKind], new: Size) {
+fn add_to(edit shortlists: Shortlists, kinds: [GapKind], new: Listed) {
   claim every kind: GapKind {
-    every at: Size {
-      lists(shortlists, kind, at)
-        == (lists(old shortlists, kind, at) or (at == new and kinds.has(kind)))
+    every each: Listed {
+      lists(shortlists, kind, each)
+        == (lists(old shortlists, kind, each) or (each == new and kinds.has(kind)))
     }
   }
 
   for kind in kinds { shortlists.get_or_insert(kind, []).push(new) }
 }
 
-spec fn lists(shortlists: Shortlists, kind: GapKind, at: Size) -> Bool {
-  shortlists.get(kind) is some(listed) and listed.has(at)
+// Returns the part of a shortlist that's on these days.
+pub fn listed_on(shortlists: Shortlists, kind: GapKind, days: Days) -> [Listed] {
+  proved require are_by_day(shortlists)
+  claim is_by_day(result)
+  claim every each: Listed {
+    result.has(each) == (lists(shortlists, kind, each) and days.first <= each.day <= days.last)
+  }
+
+  if days.last < days.first { return [] }
+  listed = shortlists.get(kind) else return []
+  rest = listed[listed.partition_point(each => each.day < days.first)..]
+  rest[..rest.partition_point(each => each.day <= days.last)]
 }
 
-pub spec fn indexes(shortlists: Shortlists, offers: [Offer]) -> Bool {
+pub spec fn lists(shortlists: Shortlists, kind: GapKind, each: Listed) -> Bool {
+  shortlists.get(kind) is some(listed) and listed.has(each)
+}
+
+spec fn is_by_day(listed: [Listed]) -> Bool {
+  every i in 0..listed.size {
+    every j in 0..i { listed[j].day <= listed[i].day }
+  }
+}
+
+spec fn are_by_day(shortlists: Shortlists) -> Bool {
+  every _, listed in shortlists { is_by_day(listed) }
+}
+
+spec fn has_just(shortlists: Shortlists, offers: [Offer]) -> Bool {
   (every _, listed in shortlists {
-    every at in listed { at < offers.size }
+    every each in listed {
+      each.at < offers.size and each.day == offers[each.at].day.day_number()
+    }
   })
     and every at in 0..offers.size {
       every kind: GapKind {
-        if is_for(offers[at], kind) { shortlists.get(kind) is some(listed) and listed.has(at) }
+        if is_for(offers[at], kind) {
+          lists(shortlists, kind, Listed { day: offers[at].day.day_number(), at })
+        }
       }
     }
 }
+
+pub spec fn indexes(shortlists: Shortlists, offers: [Offer]) -> Bool {
+  has_just(shortlists, offers) and are_by_day(shortlists)
+}
+
+// How many days longer someone who's lacking may wait, for a course that closes more gaps.
+const max_extra_wait = 14
 
 // Returns the position of the best offer, and of the first if several are as good.
 pub fn best_offer(
@@ -275,47 +341,18 @@ pub fn best_offer(
     }
   }
 
-  if person.is_content(gap, window) { return none }
-  listed = try shortlists.get(kind_of(gap, window.today))
-  suitable = listed.filter(at => offers[at].suits(person, gap, window))
-  prove every at, offer in offers { suitable.has(at) == can_take(offer, person, gap, window) }
-  competing = soon_enough(suitable, offers, gap)
-  prove every at, offer in offers {
-    competing.has(at) == competes(offer, offers, person, gap, window)
-  }
+  (kind, days) = (kind_of(gap, window.today), person.days_for(gap, window))
+  listed = listed_on(shortlists, kind, days)
+  earliest = try listed.first_where(each => offers[each.at].suits(person, gap, window))
 
-  prove every at in suitable {
-    any other in competing {
-      lateness(offers[other], gap, window.by) <= lateness(offers[at], gap, window.by)
-    }
-  }
+  // If that one is in time, no class that's late can beat it.
+  due = Int((try gap.due_on).day_number())
+  last = if earliest.day < due { due - 1 } else { earliest.day + max_extra_wait }
+  contenders = listed_on(shortlists, kind, Days { first: earliest.day, last })
+    .map(each => each.at)
+    .filter(at => offers[at].suits(person, gap, window))
 
-  competing.min_by(at => offers[at].rank(person, gap, window.by))
-}
-
-// How many days longer someone who's lacking may wait, for a course that closes more gaps.
-const max_extra_wait = 14
-
-// Leaves out the candidates that would be too long a wait. They're positions in `offers`.
-fn soon_enough(candidates: [Size], offers: [Offer], gap: Standing) -> List<Size> {
-  proved require every at in candidates { at < offers.size }
-  claim every at: Size {
-    result.has(at)
-      == (candidates.has(at)
-        and every other in candidates { not is_long_after(offers[at], offers[other], gap) })
-  }
-
-  // One is only left out for an earlier one that stays, so timing still comes first.
-  claim every at in candidates {
-    result.has(at) or any other in result {
-      gap.is_due_by(offers[other].day) and offers[other].day < offers[at].day
-    }
-  }
-
-  late_days = candidates.map(at => offers[at].day).filter(day => gap.is_due_by(day))
-  earliest = late_days.min() else return candidates
-  last_day = earliest.day_number() + max_extra_wait
-  candidates.filter(at => offers[at].day.day_number() <= last_day)
+  contenders.min_by(at => offers[at].rank(person, gap, window.by))
 }
 
 // ## The claims' terms
@@ -325,6 +362,17 @@ spec fn days_from(first: Date, last: Date) -> Int { last.day_number() - first.da
 
 pub spec fn is_too_early(offer: Offer, gap: Standing) -> Bool {
   gap.due_on is some(due_on) and days_from(offer.day, due_on) > 90
+}
+
+pub spec fn is_on(offer: Offer, days: Days) -> Bool {
+  days.first <= offer.day.day_number() <= days.last
+}
+
+// Whether every class that the gap wants is on one of these days.
+pub spec fn spans(days: Days, person: Person, gap: Standing, window: Window) -> Bool {
+  every offer: Offer {
+    if is_wanted(offer, person, gap, person.booked, window) { is_on(offer, days) }
+  }
 }
 
 // The lower, the better a class's day is for the gap.

@@ -106,11 +106,10 @@ fn reason_for(
   proved require choices.indexes(shortlists, offers)
   claim (result is :no_seat) == any offer in offers { would_do(offer, person, gap, today) }
 
-  has_class = shortlists.get(choices.kind_of(gap, today)) is some(listed)
-    and listed.any(position => {
-      offer = offers[position]
-      offer.is_open_to(person, today) and offer.closes(gap) and not offer.is_too_early_for(gap)
-    })
+  has_class = shortlists.get(choices.kind_of(gap, today)) is some(listed) and listed.any(each => {
+    offer = offers[each.at]
+    offer.is_open_to(person, today) and offer.closes(gap) and not offer.is_too_early_for(gap)
+  })
 
   if has_class { :no_seat } else { :no_class }
 }

@@ -1,5 +1,5 @@
 // Looks over a plan for places that the rest of it has made needless.
-import ./choices { Offer, Person, Shortlists, Window }
+import ./choices { Listed, Offer, Person, Shortlists, Window }
 import ./plans { Given, Proposal }
 import ./standings { Standing }
 
@@ -96,13 +96,13 @@ fn add_rival(
       }
   }
 
-  if person.is_content(gap, window) { return }
   urgency = gap.urgency()
-  listed = shortlists.get(choices.kind_of(gap, window.today)) else return
-  for done, at in listed {
+  days = person.days_for(gap, window)
+  listed = choices.listed_on(shortlists, choices.kind_of(gap, window.today), days)
+  for done, Listed { at, .. } in listed {
     invariant every i, offer in offers {
       rivals[i]
-        == if listed[..done].has(i)
+        == if listed[..done].any(each => each.at == i)
             and choices.is_wanted(offer, person, gap, person.booked, window) {
               min((old rivals)[i], urgency)
             } else {
