@@ -130,9 +130,20 @@ pub fn Offer.is_too_early_for(self, gap: Standing) -> Bool {
 pub fn Offer.helps(self, gap: Standing, booked: [Offer], by: Date) -> Bool {
   claim result == adds_to(self, gap, booked, by)
 
-  @closes(gap) and not @is_too_early_for(gap) and booked.all(other => {
-    not other.closes(gap) or Int(@timing(gap, by)) < Int(other.timing(gap, by))
-  })
+  @closes(gap) and not @is_too_early_for(gap) and booked.all(other => @beats(other, gap, by))
+}
+
+// Like `helps`, for a class that's already one of `booked`.
+pub fn Offer.is_needed_for(self, gap: Standing, booked: [Offer], by: Date) -> Bool {
+  claim result == adds_to(self, gap, booked.filter(other => other.day != @day), by)
+
+  @closes(gap)
+    and not @is_too_early_for(gap)
+    and booked.all(other => other.day == @day or @beats(other, gap, by))
+}
+
+fn Offer.beats(self, other: Offer, gap: Standing, by: Date) -> Bool {
+  not other.closes(gap) or Int(@timing(gap, by)) < Int(other.timing(gap, by))
 }
 
 pub fn Offer.suits(self, person: Person, gap: Standing, window: Window) -> Bool {

@@ -1,7 +1,8 @@
 // Shares out the free seats, to the most urgent gaps first.
 import time { Date }
-import ./choices { Offer, Person, Window }
-import ./reviews
+import ./choices { Offer, Person, Shortlists, Window }
+import ./memos { Memo }
+import ./reviews { Review }
 import ./standings
 
 // These are positions in the lists that were passed to `propose`. `gap` is the one that the class
@@ -10,17 +11,19 @@ pub data Proposal { person: Size, gap: Size, offer: Size }
 
 pub data Turn { person: Size, gap: Size }
 
+// A plan so far, with what would otherwise be worked out again in each round. `placed` is the
+// people, with their places in `plan` as if they were booked, and each of them has a memo.
+pub data Draft {
+  plan: List<Proposal>,
+  placed: List<Person>,
+  memos: List<Memo>,
+  turns: List<Turn>,
+  shortlists: Shortlists,
+}
+
 // Of two who are as urgent, the one with more gaps goes first, since a seat may close several.
 fn turns_by_urgency(people: [Person]) -> List<Turn> {
-  claim every turn in result {
-    turn.person < people.size and turn.gap < people[turn.person].gaps.size
-  }
-
-  // Every gap has a turn, and none comes after one that it's ahead of.
-  claim every turn: Turn { result.has(turn) == is_turn(turn, people) }
-  claim every i in 0..result.size {
-    every j in 0..i { not is_ahead(result[i], result[j], people) }
-  }
+  claim is_in_order(result, people)
 
   var turns = List<Turn>()
   for at, person in people {
@@ -55,96 +58,151 @@ pub fn propose(people: [Person], offers: [Offer], window: Window) -> List<Propos
   claim every each in result { given.is_deserved(each, result) }
 
   // The first round stands, unless it has a place that isn't deserved.
-  claim if share_out(people, offers, window, []) returns first {
-    result == first or any each in first { not given.is_deserved(each, first) }
+  claim if first_round(people, offers, window) returns first {
+    result == first.plan or any each in first.plan { not given.is_deserved(each, first.plan) }
   }
 
   // However many rounds it took, each place was given in its turn, and was then the best left.
   claim any history: History { given.leads_to(history, result) }
 
-  var plan = share_out(people, offers, window, [])
-  spec var history = History { plans: [[], plan] }
+  var draft = first_round(people, offers, window)
+  spec var history = History { plans: [[], draft.plan] }
   loop {
-    invariant given.leads_to(history, plan)
+    invariant given.is_draft(draft) and given.leads_to(history, draft.plan)
 
-    kept = reviews.without_undeserved(people, offers, window, plan)
-    if kept.size == plan.size { return plan }
-    spec before = plan
-    plan = share_out(people, offers, window, kept)
-    prove given.is_round(before, kept, plan)
-    spec history = History { plans: history.plans + [plan] }
+    draft.refresh_memos(people, offers, window)
+    review = reviews.look_over(people, offers, window, draft)
+    if review.kept.size == draft.plan.size { return take draft.plan }
+    spec before = draft.plan
+    spec kept = review.kept
+    draft.take_back(people, offers, window, review)
+    draft.share_out(people, offers, window)
+    prove given.is_round(before, kept, draft.plan)
+    spec history = History { plans: history.plans + [draft.plan] }
   }
 }
 
-// Adds to the places in `kept`, with one turn for each gap.
-fn share_out(
-  people: [Person],
-  offers: [Offer],
-  window: Window,
-  kept: [Proposal],
-) -> List<Proposal> {
+fn first_round(people: [Person], offers: [Offer], window: Window) -> Draft {
   spec given = Given { people, offers, window }
-  proved require given.is_possible(kept)
-  claim given.is_possible(result)
-  claim result.size >= kept.size and result[..kept.size] == kept
-  claim every turn: Turn { given.is_settled(turn, result) }
+  claim given.is_draft(result) and given.is_round([], [], result.plan)
+  claim every turn: Turn { given.is_settled(turn, result.plan) }
+
+  var draft = Draft {
+    plan: [],
+    placed: people,
+    memos: people.map(person => memos.of(person, window)),
+    turns: turns_by_urgency(people),
+    shortlists: choices.shortlists_of(offers),
+  }
+
+  draft.share_out(people, offers, window)
+  draft
+}
+
+// Adds to the places that it has, with one turn for each gap.
+fn Draft.share_out(edit self, people: [Person], offers: [Offer], window: Window) {
+  spec given = Given { people, offers, window }
+  spec kept = old @plan
+  proved require given.is_draft(self)
+  claim given.is_draft(self)
+  claim @plan.size >= kept.size and @plan[..kept.size] == kept
+  claim every turn: Turn { given.is_settled(turn, @plan) }
 
   // Nobody gets a place while a gap that's ahead of theirs could still get one, and each place is
   // the best that was left for its gap.
-  claim every k in kept.size..result.size { given.is_fair(result[k], result[..k]) }
+  claim every k in kept.size..@plan.size { given.is_fair(@plan[k], @plan[..k]) }
 
-  shortlists = choices.shortlists_of(offers)
-  var planned = with_places(people, offers, window, kept)
-  var left = without_seats(offers, kept)
-  var proposals = copy kept
-  turns = turns_by_urgency(people)
-  for done, turn in turns {
-    invariant left.size == offers.size and planned.size == people.size
-    invariant every each in proposals { each.person < people.size and each.offer < offers.size }
-    invariant every i in 0..offers.size {
-      left[i] == Offer { ..offers[i], free_seats: left[i].free_seats }
-        and left[i].free_seats + proposals.count(each => each.offer == i) == offers[i].free_seats
-    }
+  var left = without_seats(offers, @plan)
+  for done, turn in @turns {
+    invariant given.is_possible(@plan) and given.is_view(@placed, @plan)
+    invariant are_memos_of(@memos, @placed, window)
+    invariant given.is_left(left, @plan)
+    invariant every past in @turns[..done] { given.is_settled(past, @plan) }
+    invariant @plan.size >= kept.size and @plan[..kept.size] == kept
+    invariant every k in kept.size..@plan.size { given.is_fair(@plan[k], @plan[..k]) }
 
-    invariant every i in 0..people.size {
-      planned[i].sites == people[i].sites
-        and planned[i].gaps == people[i].gaps
-        and every other in people[i].booked { is_busy(planned[i], other.day) }
-    }
-
-    invariant every each in proposals { is_busy(planned[each.person], offers[each.offer].day) }
-    invariant every each in proposals { is_of_use(offers[each.offer], people[each.person], window) }
-    invariant every i in 0..people.size { planned[i].booked == given.places_of(i, proposals) }
-    invariant every past in turns[..done] { given.is_settled(past, proposals) }
-    invariant proposals.size >= kept.size and proposals[..kept.size] == kept
-    invariant every k in kept.size..proposals.size { given.is_fair(proposals[k], proposals[..k]) }
-
-    person = planned[turn.person]
-    best = choices.best_offer(left, shortlists, person, person.gaps[turn.gap], window)
-    proof view_agrees(given, turn, proposals, left, person, best)
+    person = @placed[turn.person]
+    best = best_for(turn.gap, person, @memos[turn.person], left, @shortlists, window)
+    proof view_agrees(given, turn, @plan, left, person, best)
     at = best else continue
     next = Proposal { person: turn.person, gap: turn.gap, offer: at }
-    proof best_settles(given, turn, proposals, next)
-    prove every past in turns[..done] { given.is_settled(past, proposals + [next]) } by {
-      stays_settled(given, past, proposals, next)
+    proof best_settles(given, turn, @plan, next)
+    prove every past in @turns[..done] { given.is_settled(past, @plan + [next]) } by {
+      stays_settled(given, past, @plan, next)
     }
 
     prove every other: Turn {
-      if is_ahead(other, turn, people) { turns[..done].has(other) }
+      if is_ahead(other, turn, people) { @turns[..done].has(other) }
     }
 
-    prove given.is_fair(next, proposals)
+    prove given.is_fair(next, @plan)
 
     left[at].free_seats -= 1
-    planned[turn.person].booked.push(offers[at])
-    proposals.push(next)
+    @placed[turn.person].booked.push(offers[at])
+    @memos[turn.person].is_stale = true
+    @plan.push(next)
   }
 
   prove every turn: Turn {
-    if not is_turn(turn, people) { given.is_settled(turn, proposals) }
+    if not is_turn(turn, people) { given.is_settled(turn, @plan) }
+  }
+}
+
+// After the first round, the memo is usually enough to show that the gap can't get a place.
+fn best_for(
+  gap: Size,
+  person: Person,
+  memo: Memo,
+  offers: [Offer],
+  shortlists: Shortlists,
+  window: Window,
+) -> Size? {
+  proved require gap < person.gaps.size and choices.indexes(shortlists, offers)
+  proved require memo.is_stale or memos.is_memo_of(memo, person, window)
+  claim choices.is_choice(result, offers, person, person.gaps[gap], window)
+
+  if not memo.is_stale {
+    listed = choices.listed_on(shortlists, memo.wishes[gap].kind, memo.wishes[gap].days)
+    if listed.all(each => offers[each.at].free_seats == 0) { return none }
   }
 
-  proposals
+  choices.best_offer(offers, shortlists, person, person.gaps[gap], window)
+}
+
+fn Draft.refresh_memos(edit self, people: [Person], offers: [Offer], window: Window) {
+  spec given = Given { people, offers, window }
+  proved require given.is_draft(self)
+  claim given.is_draft(self) and @plan == old @plan
+  claim every memo in @memos { not memo.is_stale }
+
+  for who, person in @placed {
+    if @memos[who].is_stale { @memos[who] = memos.of(person, window) }
+  }
+}
+
+// Leaves only the places that the review has kept.
+fn Draft.take_back(
+  edit self,
+  people: [Person],
+  offers: [Offer],
+  window: Window,
+  take review: Review,
+) {
+  spec given = Given { people, offers, window }
+  proved require given.is_draft(self) and given.is_possible(review.kept)
+  proved require given.spares_others(review, @plan)
+  claim given.is_draft(self) and @plan == old review.kept
+
+  for who in review.losers {
+    @placed[who].booked = people[who].booked
+    @memos[who].is_stale = true
+  }
+
+  for each in review.kept {
+    if review.losers.has(each.person) { @placed[each.person].booked.push(offers[each.offer]) }
+  }
+
+  @plan = take review.kept
 }
 
 // Returns `people`, with their places in `plan` as if they were booked.
@@ -213,6 +271,18 @@ spec fn is_ahead(a: Turn, b: Turn, people: [Person]) -> Bool {
   not standings.is_more_urgent(theirs[b.gap], own[a.gap]) and own.size > theirs.size
 }
 
+// Every gap has a turn, and none comes after one that it's ahead of.
+spec fn is_in_order(turns: [Turn], people: [Person]) -> Bool {
+  (every turn: Turn { turns.has(turn) == is_turn(turn, people) }) and every i in 0..turns.size {
+    every j in 0..i { not is_ahead(turns[i], turns[j], people) }
+  }
+}
+
+spec fn are_memos_of(kept: [Memo], people: [Person], window: Window) -> Bool {
+  kept.size == people.size
+    and every who, memo in kept { memo.is_stale or memos.is_memo_of(memo, people[who], window) }
+}
+
 // What `propose` was given. Its methods ask about a plan, or about the first part of one.
 pub spec data Given { people: [Person], offers: [Offer], window: Window }
 
@@ -245,6 +315,29 @@ pub spec fn Given.is_view(self, placed: [Person], plan: [Proposal]) -> Bool {
       and placed[who].sites == person.sites
       and placed[who].gaps == person.gaps
       and placed[who].booked == @places_of(who, plan)
+  }
+}
+
+pub spec fn Given.is_draft(self, draft: Draft) -> Bool {
+  @is_possible(draft.plan)
+    and @is_view(draft.placed, draft.plan)
+    and are_memos_of(draft.memos, draft.placed, @window)
+    and is_in_order(draft.turns, @people)
+    and choices.indexes(draft.shortlists, @offers)
+}
+
+// Whether `left` is just the offers, without the seats that `plan` has taken.
+spec fn Given.is_left(self, left: [Offer], plan: [Proposal]) -> Bool {
+  left.size == @offers.size and every i in 0..@offers.size {
+    left[i] == Offer { ..@offers[i], free_seats: left[i].free_seats }
+      and left[i].free_seats + plan.count(each => each.offer == i) == @offers[i].free_seats
+  }
+}
+
+// Whether everyone but the review's losers has the same places as in `plan`.
+pub spec fn Given.spares_others(self, review: Review, plan: [Proposal]) -> Bool {
+  (every who in review.losers { who < @people.size }) and every who in 0..@people.size {
+    review.losers.has(who) or @places_of(who, review.kept) == @places_of(who, plan)
   }
 }
 

@@ -1,26 +1,26 @@
 // Looks over a plan for places that the rest of it has made needless.
 import ./choices { Listed, Offer, Person, Shortlists, Window }
-import ./plans { Given, Proposal }
+import ./memos { Memo, Wish, is_needed }
+import ./plans { Draft, Given, Proposal }
 import ./standings { Standing }
 
+// The places that stay, and the positions of the people who lose one.
+pub data Review { kept: List<Proposal>, losers: Set<Size> }
+
 // This takes only one place from each person, since two may each make the other needless.
-pub fn without_undeserved(
-  people: [Person],
-  offers: [Offer],
-  window: Window,
-  plan: [Proposal],
-) -> List<Proposal> {
+pub fn look_over(people: [Person], offers: [Offer], window: Window, draft: Draft) -> Review {
   spec given = Given { people, offers, window }
-  proved require given.is_possible(plan)
-  claim given.is_possible(result)
-  claim (result.size == plan.size) == every each in plan { given.is_deserved(each, plan) }
+  proved require given.is_draft(draft) and every memo in draft.memos { not memo.is_stale }
+  claim given.is_possible(result.kept) and given.spares_others(result, draft.plan)
+  claim (result.kept.size == draft.plan.size)
+    == every each in draft.plan { given.is_deserved(each, draft.plan) }
 
   // No place is added or changed, and none that's deserved is taken back.
-  claim every each in result { plan.has(each) }
-  claim every each in plan { result.has(each) or not given.is_deserved(each, plan) }
+  claim every each in result.kept { draft.plan.has(each) }
+  claim every each in draft.plan { result.kept.has(each) or not given.is_deserved(each, draft.plan) }
 
-  placed = plans.with_places(people, offers, window, plan)
-  rivals = rival_urgencies(placed, offers, window)
+  Draft { plan, placed, shortlists, .. } = draft
+  rivals = rival_urgencies(placed, draft.memos, offers, shortlists, window)
   var kept = List<Proposal>(), losers = Set<Size>()
   for done, each in plan {
     invariant given.is_possible(kept)
@@ -29,6 +29,7 @@ pub fn without_undeserved(
     }
 
     invariant every one in kept { plan[..done].has(one) }
+    invariant given.spares_others(Review { kept, losers }, plan[..done])
 
     // Nothing is taken back until an undeserved place is met, and the first of those always is.
     invariant kept.size <= done
@@ -36,28 +37,30 @@ pub fn without_undeserved(
     invariant if kept.size == done { losers.is_empty() }
     invariant every one in plan[..done] { kept.has(one) or not given.is_deserved(one, plan) }
 
-    is_deserved = deserves(placed[each.person], offers[each.offer], rivals[each.offer], window)
-    proof deserves_is_right(given, plan, placed, each, rivals[each.offer], is_deserved)
+    (memo, offer, rival) = (draft.memos[each.person], offers[each.offer], rivals[each.offer])
+    is_deserved = memo.deserves(offer.day, rival)
+    proof place_is_alone(given, plan, each)
+    proof memos.deserves_means(memo, placed[each.person], offer, rival, window)
+    proof deserves_is_right(given, plan, placed, each, rival, is_deserved)
     if is_deserved or losers.has(each.person) { kept.push(each) } else { losers.add(each.person) }
   }
 
-  kept
-}
-
-// Whether the person needs their place in this class, for a gap that's as urgent as `rival`.
-fn deserves(person: Person, offer: Offer, rival: Int, window: Window) -> Bool {
-  claim result == is_needed(person, offer, rival, window)
-
-  others = person.booked.filter(other => other.day != offer.day)
-  person.gaps.any(gap => gap.urgency() <= rival and offer.helps(gap, others, window.by))
+  Review { kept, losers }
 }
 
 // For each class, the urgency of the most urgent gap that it would help, if it had a seat.
-fn rival_urgencies(people: [Person], offers: [Offer], window: Window) -> List<Int> {
+fn rival_urgencies(
+  people: [Person],
+  fresh: [Memo],
+  offers: [Offer],
+  shortlists: Shortlists,
+  window: Window,
+) -> List<Int> {
+  proved require choices.indexes(shortlists, offers) and fresh.size == people.size
+  proved require every who, person in people { memos.is_memo_of(fresh[who], person, window) }
   claim result.size == offers.size
   claim every at, offer in offers { is_rival(result[at], offer, people, window) }
 
-  shortlists = choices.shortlists_of(offers)
   var rivals = List.filled(offers.size, Int.max_value())
   for who, person in people {
     invariant every at, offer in offers { is_real(rivals[at], offer, people, window) }
@@ -71,7 +74,7 @@ fn rival_urgencies(people: [Person], offers: [Offer], window: Window) -> List<In
         bounds(rivals[at], offer, person, person.gaps[..done], window)
       }
 
-      add_rival(edit rivals, offers, shortlists, person, gap, window)
+      add_rival(edit rivals, offers, shortlists, person, gap, fresh[who].wishes[done], window)
     }
   }
 
@@ -84,9 +87,11 @@ fn add_rival(
   shortlists: Shortlists,
   person: Person,
   gap: Standing,
+  wish: Wish,
   window: Window,
 ) {
   proved require choices.indexes(shortlists, offers) and rivals.size == offers.size
+  proved require memos.is_wish_of(wish, person, gap, window)
   claim every at, offer in offers {
     rivals[at]
       == if choices.is_wanted(offer, person, gap, person.booked, window) {
@@ -96,34 +101,25 @@ fn add_rival(
       }
   }
 
-  urgency = gap.urgency()
-  days = person.days_for(gap, window)
-  listed = choices.listed_on(shortlists, choices.kind_of(gap, window.today), days)
+  listed = choices.listed_on(shortlists, wish.kind, wish.days)
   for done, Listed { at, .. } in listed {
     invariant every i, offer in offers {
       rivals[i]
         == if listed[..done].any(each => each.at == i)
             and choices.is_wanted(offer, person, gap, person.booked, window) {
-              min((old rivals)[i], urgency)
+              min((old rivals)[i], wish.urgency)
             } else {
               (old rivals)[i]
             }
     }
 
-    if urgency < rivals[at] and offers[at].is_wanted_by(person, gap, window) {
-      rivals[at] = urgency
+    if wish.urgency < rivals[at] and offers[at].is_wanted_by(person, gap, window) {
+      rivals[at] = wish.urgency
     }
   }
 }
 
 // ## The claims' terms
-
-spec fn is_needed(person: Person, offer: Offer, rival: Int, window: Window) -> Bool {
-  others = person.booked.filter(other => other.day != offer.day)
-  any gap in person.gaps {
-    gap.urgency() <= rival and choices.adds_to(offer, gap, others, window.by)
-  }
-}
 
 spec fn is_rival(urgency: Int, offer: Offer, people: [Person], window: Window) -> Bool {
   is_real(urgency, offer, people, window)
@@ -153,6 +149,17 @@ spec fn bounds(
 }
 
 // ## Lemmas
+
+// A proposed class is the only one that its person has on its day.
+proof fn place_is_alone(given: Given, plan: [Proposal], place: Proposal) {
+  require given.is_possible(plan) and plan.has(place)
+
+  spec offer = given.offers[place.offer]
+  claim given.places_of(place.person, plan).has(offer)
+  claim every other in given.places_of(place.person, plan) {
+    other.day != offer.day or other == offer
+  }
+}
 
 proof fn deserves_is_right(
   given: Given,
