@@ -20,7 +20,7 @@ def call(method, path, body=None, token=ADMIN, port=PORTS[0]):
     text = reply.read()
     connection.close()
     assert reply.status < 300, (method, path, reply.status, text)
-    return json.loads(text) if text else None
+    return json.loads(text) if reply.getheader("content-type", "").startswith("application/json") else None
 
 
 def add(path, **fields):
@@ -43,9 +43,12 @@ def wait_until_up(port):
 
 
 @contextlib.contextmanager
-def two_servers():
+def two_servers(cores=None):
+    """With `cores`, each may use only that many of the machine's."""
+    cpus = sorted(os.sched_getaffinity(0))[:cores]
     servers = [
-        subprocess.Popen([os.environ["PROGRAM"]], env={**os.environ, "PORT": str(port), "ADMIN_TOKEN": ADMIN})
+        subprocess.Popen([os.environ["PROGRAM"]], env={**os.environ, "PORT": str(port), "ADMIN_TOKEN": ADMIN},
+                         preexec_fn=lambda: os.sched_setaffinity(0, cpus))
         for port in PORTS
     ]
     try:
