@@ -165,20 +165,22 @@ pub data Days { first: Int, last: Int }
 
 const no_days = Days { first: 1, last: 0 }
 
+pub fn Days.has(self, day: Int) -> Bool { @first <= day <= @last }
+
 // The only days on which a class could help the gap. After a plan's first round, most gaps have a
 // place with the best timing that they can get, and so have none.
-pub fn Person.days_for(self, gap: Standing, window: Window) -> Days {
-  claim spans(result, self, gap, window)
+pub fn Person.days_for(self, gap: Standing, by: Date) -> Days {
+  claim spans(result, self, gap, by)
 
   due = Int((gap.due_on else return no_days).day_number())
   var days = Days { first: due - max_days_early, last: Int.max_value() }
   for done, other in @booked {
     invariant every offer: Offer {
-      if adds_to(offer, gap, @booked[..done], window.by) { is_on(offer, days) }
+      if adds_to(offer, gap, @booked[..done], by) { is_on(offer, days) }
     }
 
     if not other.closes(gap) { continue }
-    better = days_to_beat(other.timing(gap, window.by), gap, window.by)
+    better = days_to_beat(other.timing(gap, by), gap, by)
     days = Days { first: max(days.first, better.first), last: min(days.last, better.last) }
   }
 
@@ -273,7 +275,7 @@ pub fn listed_on(shortlists: Shortlists, kind: GapKind, days: Days) -> [Listed] 
   proved require are_by_day(shortlists)
   claim is_by_day(result)
   claim every each: Listed {
-    result.has(each) == (lists(shortlists, kind, each) and days.first <= each.day <= days.last)
+    result.has(each) == (lists(shortlists, kind, each) and days.has(each.day))
   }
 
   if days.last < days.first { return [] }
@@ -352,7 +354,7 @@ pub fn best_offer(
     }
   }
 
-  (kind, days) = (kind_of(gap, window.today), person.days_for(gap, window))
+  (kind, days) = (kind_of(gap, window.today), person.days_for(gap, window.by))
   listed = listed_on(shortlists, kind, days)
   earliest = try listed.first_where(each => offers[each.at].suits(person, gap, window))
 
@@ -360,10 +362,36 @@ pub fn best_offer(
   due = Int((try gap.due_on).day_number())
   last = if earliest.day < due { due - 1 } else { earliest.day + max_extra_wait }
   contenders = listed_on(shortlists, kind, Days { first: earliest.day, last })
-    .map(each => each.at)
-    .filter(at => offers[at].suits(person, gap, window))
+  best_of(contenders, earliest.at, offers, person, gap, window)
+}
 
-  contenders.min_by(at => offers[at].rank(person, gap, window.by))
+// Returns the suitable contender that ranks best, or `first` if none beats it. Ranking is slow, so
+// this skips those that couldn't win even if they helped every gap that they might.
+fn best_of(
+  contenders: [Listed],
+  first: Size,
+  offers: [Offer],
+  person: Person,
+  gap: Standing,
+  window: Window,
+) -> Size {
+  chances = person.gaps.map(own => {
+    is_taught = contenders.any(each => offers[each.at].training_ids.has(own.training_id))
+    (own.training_id, if is_taught { person.days_for(own, window.by) } else { no_days })
+  })
+
+  var best = first, best_rank = offers[first].rank(person, gap, window.by)
+  for Listed { day, at } in contenders {
+    offer = offers[at]
+    if offer.free_seats == 0 { continue }
+    most = chances.count(((id, days)) => days.has(day) and offer.training_ids.has(id))
+    could_win = (Int(offer.timing(gap, window.by)), -most, offer.day) < best_rank
+    if not (could_win and offer.suits(person, gap, window)) { continue }
+    rank = offer.rank(person, gap, window.by)
+    if rank < best_rank { (best, best_rank) = (at, rank) }
+  }
+
+  best
 }
 
 // ## The claims' terms
@@ -375,14 +403,12 @@ pub spec fn is_too_early(offer: Offer, gap: Standing) -> Bool {
   gap.due_on is some(due_on) and days_from(offer.day, due_on) > 90
 }
 
-pub spec fn is_on(offer: Offer, days: Days) -> Bool {
-  days.first <= offer.day.day_number() <= days.last
-}
+pub spec fn is_on(offer: Offer, days: Days) -> Bool { days.has(offer.day.day_number()) }
 
-// Whether every class that the gap wants is on one of these days.
-pub spec fn spans(days: Days, person: Person, gap: Standing, window: Window) -> Bool {
+// Whether every class that would help the gap is on one of these days.
+pub spec fn spans(days: Days, person: Person, gap: Standing, by: Date) -> Bool {
   every offer: Offer {
-    if is_wanted(offer, person, gap, person.booked, window) { is_on(offer, days) }
+    if adds_to(offer, gap, person.booked, by) { is_on(offer, days) }
   }
 }
 

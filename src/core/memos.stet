@@ -20,7 +20,7 @@ pub fn of(person: Person, window: Window) -> Memo {
     is_stale: false,
     wishes: person.gaps.map(gap => Wish {
       kind: choices.kind_of(gap, window.today),
-      days: person.days_for(gap, window),
+      days: person.days_for(gap, window.by),
       urgency: gap.urgency(),
     }),
     stakes: person.booked.map(offer => stake_in(offer, person, window)),
@@ -71,7 +71,7 @@ spec fn is_stake_in(stake: Stake, offer: Offer, person: Person, window: Window) 
 pub spec fn is_wish_of(wish: Wish, person: Person, gap: Standing, window: Window) -> Bool {
   wish.kind == choices.kind_of(gap, window.today)
     and wish.urgency == gap.urgency()
-    and choices.spans(wish.days, person, gap, window)
+    and choices.spans(wish.days, person, gap, window.by)
 }
 
 pub spec fn is_memo_of(memo: Memo, person: Person, window: Window) -> Bool {
