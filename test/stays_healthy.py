@@ -1,10 +1,13 @@
 #!/usr/bin/env python3
-"""Asks /healthz during a large company's plan, which has to be 200 within 2 s on four cores and on one."""
+"""Asks /healthz during each route that works through a whole large company.
+
+It has to be 200 within 2 s, on four cores and on one.
+"""
 import time
 from concurrent.futures import ThreadPoolExecutor, wait
 
 from companies import day, start_afresh
-from harness import call, two_servers
+from harness import call, sql, two_servers
 
 
 def stays_healthy(method, path):
@@ -24,3 +27,8 @@ for cores in [4, 1]:
     with two_servers(cores):
         start_afresh(employees=20_000, trainings=10, together=[-1, 0], seats=100, seed=1)
         stays_healthy("POST", f"/proposals?by={day(365)}")
+
+        # This makes it slow to work out the gaps, where it was slow to place them.
+        sql("insert into requirement (training_id, renewal_months) select 1, 24 from generate_series(1, 15000)")
+        stays_healthy("GET", f"/gaps?by={day(365)}")
+        stays_healthy("POST", "/proposals")
