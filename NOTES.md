@@ -37,6 +37,7 @@ None.
     for someone who won't be at its site.
 17. Every place shows its class's day, even if the class is rescheduled during a booking or a plan.
 18. A plan never counts on a place at the wrong site without listing it in `elsewhere`.
+19. `/healthz` stays 200 during a plan, and answers within 2 s, even on one core.
 
 ## Other rules
 The owner has decided these:

@@ -8,3 +8,6 @@ limits src/main.stet
   // One file says which rows a statement can reach. Plain SQL can reach any (stet doc POSTGRES).
   only src/access may use server/tables
   nobody may use db.unchecked
+
+  // Its one use checks the caller's token again, and tries again after a conflict.
+  only src/access may use db.transaction_no_retry

@@ -1,6 +1,7 @@
 // Who is calling, and which rows they may reach. A statement takes each table from one of these
 // functions, so a handler can't forget the rule.
 
+import backoff
 import error
 import json { Json }
 import keys
@@ -65,7 +66,7 @@ fn Login.check_token(self, edit tx: Tx) {
 }
 
 // Someone whose role is at least `least`.
-pub check HasRole<least> { pub readonly account_id: Int, role: Int }
+pub check HasRole<least> { pub readonly account_id: Int, role: Int, login: Login }
 
 pub HasRole<least> is verbs.Caller<Login> {
   checks = ["live token"]
@@ -73,7 +74,7 @@ pub HasRole<least> is verbs.Caller<Login> {
 
   fn admit(take by: SignedIn<Login>, _given: (), edit tx: Tx) -> HasRole<least> {
     by.id.check_token(edit tx)
-    HasRole { account_id: by.id.account_id, role: by.role }
+    HasRole { account_id: by.id.account_id, role: by.role, login: by.id }
   }
 }
 
@@ -232,6 +233,27 @@ pub fn take_turn(edit tx: Tx) -> SeatsTurn {
   // work.
   tx.must_change("update {PlanningTurn.rows()} set count = count + 1")
   SeatsTurn {}
+}
+
+// A request that waits for its turn starts again for each one that's ahead of it, and the pools
+// hold 16 for each server.
+pub const max_attempts = 64
+
+// Runs `work` in a transaction as `router.change` would, but lets it compute off the core, which
+// that forbids. It's run again after a conflict, or any other 503 that saved nothing, so it mustn't
+// act outside `tx`.
+pub fn long_change<R>(user: User, work: fn(edit Tx) -> R fails error.Error) -> R {
+  // `backoff.retry` would wait for the second that a 503 asks of a client.
+  var pauses = backoff.Backoff.new(max_attempts, first_delay: 1ms, max_delay: 10ms)
+  loop {
+    return db.transaction_no_retry(tx => {
+      user.login.check_token(edit tx)
+      work(edit tx)
+    }) catch e {
+      if backoff.is_retryable(e) and pauses.wait() { continue }
+      fail e
+    }
+  }
 }
 
 pub type Classes {}

@@ -72,3 +72,6 @@ pub fn bad_field(field: Str, reason: error.Sentence) -> error.Error {
 pub const max_planning_time = 30s
 
 pub fn company_wide() -> http.Options { http.Options { cpu: max_planning_time, memory: 1 << 30 } }
+
+// For long work that's given up because its request has run out of time, or was canceled.
+pub fn out_of_time() -> error.Error { error.unavailable("this took too long to work out") }

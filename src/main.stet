@@ -61,10 +61,7 @@ pub fn main() {
 
   // A transaction sends nothing while its plan is being worked out.
   opened.idle_transaction_timeout = api.max_planning_time
-
-  // A request that waits for its turn with the seats starts again for each one that's ahead of it,
-  // and the pools hold 16 for each server.
-  opened.max_attempts = 64
+  opened.max_attempts = access.max_attempts
   opened.migrate<database.Migrations>()
 
   // Up to four cores serve requests. They share what's created above, and the database's

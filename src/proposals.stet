@@ -1,5 +1,6 @@
 // Proposes places for a team. They're saved and hold their seats, so that two managers can't both
 // be offered the last one.
+import cores
 import format
 import json { Json }
 import sql { Row }
@@ -19,7 +20,7 @@ import ./records { Record }
 
 // A repeat just plans again, so it needs no idempotency key.
 pub fn add_routes(edit router: access.Router) {
-  router.with(api.company_wide(), group => group.change("POST /proposals", propose, key: :ignored))
+  router.with(api.company_wide(), group => group.write("POST /proposals", propose))
 }
 
 // A confirmed place in a class at a site where the person won't be on its day.
@@ -27,16 +28,18 @@ data Elsewhere is Json, Row { employee_id: Int, class_id: Int, day: Date }
 
 data Reply is Json { plan: format.Flat<Plan>, elsewhere: List<Elsewhere> }
 
-// Replaces the team's proposals. Confirmed places stay, and so do those in today's classes that are
-// at the right site.
 fn propose(
   user: User,
-  edit tx: Tx,
   horizon: Horizon,
   filter: Filter,
   _: Only<Horizon, Filter>,
   _: NoBody,
 ) -> Reply {
+  access.long_change(user, tx => replace_proposals(user, edit tx, horizon, filter))
+}
+
+// Confirmed places stay, and so do the proposals in today's classes that are at the right site.
+fn replace_proposals(user: User, edit tx: Tx, horizon: Horizon, filter: Filter) -> Reply {
   today = api.today()
   window = Window { today, by: horizon.last_day(today) }
   team = filter.applied_to(edit tx, access.team(user), today)
@@ -59,7 +62,10 @@ fn propose(
 
   lacking = records.load_lacking(edit tx, team, today, window.by)
   offers = load_offers(edit tx, today)
-  plan = outcomes.plan_for(with_bookings(edit tx, team, lacking, offers, today), offers, window)
+  people = with_bookings(edit tx, team, lacking, offers, today)
+
+  // This can take seconds, and the core has other requests to answer, such as /healthz.
+  plan = cores.compute(() => outcomes.plan_for(people, offers, window)) else fail api.out_of_time()
   _ = tx.insert_all(editable, plan.proposals.map(each => {
     Place {
       class_id: each.class_id,

@@ -1,8 +1,10 @@
 // Reads employees' training records, and works out where each of them stands.
 import sql { Row }
+import tasks
 import time { Date }
 import server/db { Tx }
 import ./access { People }
+import ./api
 import ./catalog { Entry }
 import ./core/needs { Post, Requirement }
 import ./core/qualifications { Pass }
@@ -43,6 +45,9 @@ fn load_with(
   changes = load_moves(edit tx, people)
   originals = tx.all<Employee>("select * from {employees.with_original_posts(people)} order by id")
   originals.map(employee => {
+    // A large company takes seconds, and the core has other requests to answer, such as /healthz.
+    if not tasks.yield_now() { fail api.out_of_time() }
+
     Employee { id, name, job_id, site_id, duty_ids, .. } = employee
     posts = timelines.of(Post { job_id, site_id, duty_ids }, changes.get(id) else [])
     found = assess(posts, requirements, credits.get(id) else [])

@@ -6,6 +6,7 @@ scene, since a statement takes none of a scene's time.
 """
 import datetime
 import threading
+import time
 from concurrent.futures import ThreadPoolExecutor
 
 from harness import PORTS, TODAY, add, call, sql, two_servers
@@ -108,6 +109,28 @@ def plan_during(*requests):
     assert sql("select last_value from tries") == "1\n", [each.__name__ for each in requests]
 
 
+def revoke_a_waiting_plan():
+    """A plan that's still waiting for its turn hasn't begun, so it's refused."""
+    account = add("/accounts", name="Mia", role="manager")["id"]
+    token = call("POST", f"/accounts/{account}/token")["token"]
+    with ThreadPoolExecutor(2) as pool:
+        running = pool.submit(call, "POST", "/proposals")
+        wait_for("wait_event = 'PgSleep'")
+        waiting = pool.submit(call, "POST", "/proposals", token=token, port=PORTS[1])
+        wait_for("wait_event = 'advisory'")
+        send("DELETE", f"/accounts/{account}/token")
+    running.result()
+    assert " 401, " in str(waiting.exception()), waiting.exception()
+
+
+def wait_for(condition):
+    for _ in range(600):
+        if sql(f"select 1 from pg_stat_activity where datname = current_database() and {condition}"):
+            return
+        time.sleep(0.01)
+    raise TimeoutError(condition)
+
+
 with two_servers():
     set_up()
 
@@ -116,3 +139,5 @@ with two_servers():
         plan_during(request, record_pass)
     for request in [book, leave]:
         plan_during(request, record_move)
+
+    revoke_a_waiting_plan()

@@ -17,7 +17,9 @@ pub fn look_over(people: [Person], offers: [Offer], window: Window, draft: Draft
 
   // No place is added or changed, and none that's deserved is taken back.
   claim every each in result.kept { draft.plan.has(each) }
-  claim every each in draft.plan { result.kept.has(each) or not given.is_deserved(each, draft.plan) }
+  claim every each in draft.plan {
+    result.kept.has(each) or not given.is_deserved(each, draft.plan)
+  }
 
   Draft { plan, placed, shortlists, .. } = draft
   rivals = rival_urgencies(placed, draft.memos, offers, shortlists, window)
