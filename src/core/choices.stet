@@ -362,7 +362,24 @@ pub fn best_offer(
   due = Int((try gap.due_on).day_number())
   last = if earliest.day < due { due - 1 } else { earliest.day + max_extra_wait }
   contenders = listed_on(shortlists, kind, Days { first: earliest.day, last })
-  best_of(contenders, earliest.at, offers, person, gap, window)
+  prove every at, offer in offers {
+    if can_take(offer, person, gap, window) {
+      each = Listed { day: offer.day.day_number(), at }
+      listed.has(each) and earliest.day <= each.day and contenders.has(each) == (each.day <= last)
+    }
+  }
+
+  best = best_of(contenders, earliest.at, offers, person, gap, window)
+  prove earliest.day <= offers[best].day.day_number() <= last
+  prove every offer in offers {
+    if can_take(offer, person, gap, window) and offer.day.day_number() <= last {
+      is_as_good(offers[best], offer, person, gap, person.booked, window.by)
+    }
+  }
+
+  prove every offer in offers { gap.is_due_by(offer.day) == (due <= offer.day.day_number()) }
+  prove competes(offers[best], offers, person, gap, window)
+  best
 }
 
 // Returns the suitable contender that ranks best, or `first` if none beats it. Ranking is slow, so
@@ -375,16 +392,35 @@ fn best_of(
   gap: Standing,
   window: Window,
 ) -> Size {
+  proved require first < offers.size and can_take(offers[first], person, gap, window)
+  proved require every each in contenders {
+    each.at < offers.size and each.day == offers[each.at].day.day_number()
+  }
+
+  claim is_best_of(result, contenders, first, offers, person, gap, window)
+
   chances = person.gaps.map(own => {
     is_taught = contenders.any(each => offers[each.at].training_ids.has(own.training_id))
     (own.training_id, if is_taught { person.days_for(own, window.by) } else { no_days })
   })
 
   var best = first, best_rank = offers[first].rank(person, gap, window.by)
-  for Listed { day, at } in contenders {
+  for done, Listed { day, at } in contenders {
+    invariant is_best_of(best, contenders[..done], first, offers, person, gap, window)
+    invariant best_rank.0 == lateness(offers[best], gap, window.by)
+      and best_rank.1 == -gaps_helped(offers[best], person, person.booked, window.by)
+      and best_rank.2 == offers[best].day
+
     offer = offers[at]
     if offer.free_seats == 0 { continue }
     most = chances.count(((id, days)) => days.has(day) and offer.training_ids.has(id))
+    prove every i, own in person.gaps {
+      if adds_to(offer, own, person.booked, window.by) {
+        chances[i].1.has(day) and offer.training_ids.has(chances[i].0)
+      }
+    }
+
+    prove gaps_helped(offer, person, person.booked, window.by) <= most
     could_win = (Int(offer.timing(gap, window.by)), -most, offer.day) < best_rank
     if not (could_win and offer.suits(person, gap, window)) { continue }
     rank = offer.rank(person, gap, window.by)
@@ -488,6 +524,26 @@ pub spec fn is_choice(
       is_as_good(chosen, offer, person, gap, person.booked, window.by)
     }
   }
+}
+
+// Whether `best` is `first` or a contender, and no contender that could be taken is better.
+spec fn is_best_of(
+  best: Size,
+  contenders: [Listed],
+  first: Size,
+  offers: [Offer],
+  person: Person,
+  gap: Standing,
+  window: Window,
+) -> Bool {
+  chosen = offers.get(best) else return false
+  can_take(chosen, person, gap, window)
+    and (best == first or any each in contenders { each.at == best })
+    and every each in contenders {
+      if offers.get(each.at) is some(offer) and can_take(offer, person, gap, window) {
+        is_as_good(chosen, offer, person, gap, person.booked, window.by)
+      }
+    }
 }
 
 spec fn competes(

@@ -117,6 +117,7 @@ fn Draft.share_out(edit self, people: [Person], offers: [Offer], window: Window)
     invariant given.is_possible(@plan) and given.is_view(@placed, @plan)
     invariant are_memos_of(@memos, @placed, window)
     invariant given.is_left(left, @plan)
+    invariant every each in @plan { is_busy(@placed[each.person], offers[each.offer].day) }
     invariant every past in @turns[..done] { given.is_settled(past, @plan) }
     invariant @plan.size >= kept.size and @plan[..kept.size] == kept
     invariant every k in kept.size..@plan.size { given.is_fair(@plan[k], @plan[..k]) }
@@ -194,11 +195,29 @@ fn Draft.take_back(
   claim given.is_draft(self) and @plan == old review.kept
 
   for who in review.losers {
+    invariant are_memos_of(@memos, @placed, window) and @placed.size == people.size
+    invariant every i in 0..people.size {
+      if review.losers.has(i) and not _rest.has(i) {
+        given.is_view_of(i, @placed[i], []) and @memos[i].is_stale
+      } else {
+        given.is_view_of(i, @placed[i], @plan)
+      }
+    }
+
     @placed[who].booked = people[who].booked
     @memos[who].is_stale = true
   }
 
-  for each in review.kept {
+  for done, each in review.kept {
+    invariant are_memos_of(@memos, @placed, window) and @placed.size == people.size
+    invariant every i in 0..people.size {
+      given.is_view_of(
+        i,
+        @placed[i],
+        if review.losers.has(i) { review.kept[..done] } else { @plan },
+      )
+    }
+
     if review.losers.has(each.person) { @placed[each.person].booked.push(offers[each.offer]) }
   }
 
@@ -310,12 +329,15 @@ pub spec fn Given.is_possible(self, plan: [Proposal]) -> Bool {
 
 // Whether `placed` is just the people, with their places in `plan` as if they were booked.
 pub spec fn Given.is_view(self, placed: [Person], plan: [Proposal]) -> Bool {
-  placed.size == @people.size and every who, person in @people {
-    placed[who].employee_id == person.employee_id
-      and placed[who].sites == person.sites
-      and placed[who].gaps == person.gaps
-      and placed[who].booked == @places_of(who, plan)
-  }
+  placed.size == @people.size and every who, person in placed { @is_view_of(who, person, plan) }
+}
+
+spec fn Given.is_view_of(self, who: Int, placed: Person, plan: [Proposal]) -> Bool {
+  person = @people.get(who) else return false
+  placed.employee_id == person.employee_id
+    and placed.sites == person.sites
+    and placed.gaps == person.gaps
+    and placed.booked == @places_of(who, plan)
 }
 
 pub spec fn Given.is_draft(self, draft: Draft) -> Bool {
