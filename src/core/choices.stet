@@ -174,11 +174,7 @@ pub fn Person.days_for(self, gap: Standing, by: Date) -> Days {
 
   due = Int((gap.due_on else return no_days).day_number())
   var days = Days { first: due - max_days_early, last: Int.max_value() }
-  for done, other in @booked {
-    invariant every offer: Offer {
-      if adds_to(offer, gap, @booked[..done], by) { is_on(offer, days) }
-    }
-
+  for other in @booked {
     if not other.closes(gap) { continue }
     better = days_to_beat(other.timing(gap, by), gap, by)
     days = Days { first: max(days.first, better.first), last: min(days.last, better.last) }

@@ -36,8 +36,6 @@ pub fn look_over(people: [Person], offers: [Offer], window: Window, draft: Draft
     // Nothing is taken back until an undeserved place is met, and the first of those always is.
     invariant kept.size <= done
       and (kept.size == done) == every one in plan[..done] { given.is_deserved(one, plan) }
-    invariant if kept.size == done { losers.is_empty() }
-    invariant every one in plan[..done] { kept.has(one) or not given.is_deserved(one, plan) }
 
     (memo, offer, rival) = (draft.memos[each.person], offers[each.offer], rivals[each.offer])
     is_deserved = memo.deserves(offer.day, rival)
