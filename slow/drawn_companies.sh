@@ -1,5 +1,5 @@
 #!/bin/sh
-# Runs slow/drawn_companies.py, which takes about three minutes. Run `stet build` first.
+# Runs slow/drawn_companies.py, which takes about four minutes. Run `stet build` first.
 set -e
 cd "$(dirname "$0")/.."
 DATA=$(mktemp -d)
