@@ -50,12 +50,22 @@ The owner has decided these:
 - Waiting behind a plan is acceptable. A change to a class or a place waits for any plan that's
   running, and so does a leaver. If more than about 14 are waiting on one server (`SQL_POOL` less two),
   its other requests wait too.
-- A 503 is acceptable for some of a great many plans that are asked for at once, and for a slow upload
-  whose token was revoked meanwhile.
+- A request has 30 s, including its wait behind plans, since bookings wait too. So a 503 is acceptable
+  when even two long plans are asked for at once, and for a slow upload whose token was revoked
+  meanwhile.
 - A refresher that wasn't demanded is judged by the period of the demanded one that rests on it. So in
   rule 3, "the day being judged" is then the demanded one's day.
 - Rescheduling is refused if it would give someone two classes on one day, even if either is only
   proposed, unless the proposal in that class is being removed for its site.
+- A confirmed place still closes its gap at the wrong site, and after a long postponement.
+- A class between two spells of a gap isn't proposed.
+- A distant `by` may propose a second class for one renewal.
+- A class that's been taken counts for nothing until its passes are recorded.
+- Nobody is warned of a refresher that has become too late.
+- A stricter requirement, or a `PATCH` that adds a duty, can make earlier refreshers late.
+- A duty that a `PATCH` adds ends at a move that was entered earlier.
+- Proposals at the right site can stop a trainer from shrinking a class.
+- A trainer's reports and plans cover only their own team.
 
 The rest:
 - A pass on 1 March with a period of 12 months covers the end of next February, and lapses on

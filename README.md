@@ -157,9 +157,59 @@ Plans have two limits, which the owner has accepted:
 
 This is greedy, so it may not close the greatest possible number of gaps. An urgent gap takes its
 best class even if another would do, and that seat or day was a later gap's only way to avoid a
-lapse. On four cores, a plan for 20,000 employees with 600,000 passes and 2,000 classes took 3 s to
-5 s. With three moves each on average, it took 6 s to 17 s, the longer for a `by` that's years away.
-A plan is stopped after 30 s.
+lapse.
+
+## How long a plan takes
+These are whole-company plans with 2,000 classes, on four cores that also ran Postgres. About half of
+the time for 20,000 employees goes on saving the places.
+
+| Employees | Trainings | Seats a class | `by` | Time |
+|-|-|-|-|-|
+| 2,000 | 20 | 8 | A year ahead | 3 s |
+| 5,000 | 20 | 20 | Six months ahead | 2 s |
+| 20,000 | 10 | 100 | Three months ahead | 2 s to 5 s |
+| 20,000 | 10 | 100 | One to two years ahead | 8 s to 13 s |
+| 20,000, with 600,000 passes and three moves each | 30 | Up to 30 | Up to a year ahead | 6 s |
+
+`/healthz` stays 200 meanwhile, even on one core, and the server answers other requests. But a
+booking, a change to a class, a leaver or another plan waits for a plan that's running.
+
+**A request has 30 s, and then it's 503 and changes nothing.** A plan can still reach that:
+- If a company of some 5,000 or more has overlapping courses, and seats that are only about enough or
+  somewhat too few. It can then take hundreds of rounds. The 20,000 above did with 60 or 70 seats a
+  class, though not with 50 or 90. The 5,000 took 20 s with 18 seats for a year ahead, and would need
+  over 30 s with 24 or 28 seats for 18 months. A nearer `by`, or a plan for each site or team, is quicker.
+- If it has several hundred thousand places to save, which takes about 4 s for each 100,000.
+
+**The wait behind another plan counts toward the 30 s.** So a plan that would have finished alone can be
+503, and has to be asked for again. Of four plans of 10 s that were sent at once, two were. A booking
+behind them all can be 503 too.
+
+## Other limits
+The owner has accepted these.
+
+Plans:
+- **A confirmed place closes its gap however long it's postponed.** If its class goes from day 10 to day
+  300, a plan with no `by` says nothing of it. A `by` before day 300 proposes an earlier class too.
+- **A class between two spells of a gap is never proposed.** If someone lacks a training now, doesn't need
+  it from day 5, and does again from day 30, a class on day 20 doesn't close that gap.
+- **A later `by` can propose the same renewal twice.** Someone who's confirmed in a class whose pass
+  wouldn't last through `by` is also proposed one whose pass would, even if it's only days later.
+- **A class that's been taken counts for nothing until its passes are recorded.** Until then, a plan may
+  give the same people seats that others need.
+
+Refreshers and posts:
+- **Nobody is told that a refresher has become useless.** One that's put off until after the lapse keeps
+  its seat, and can be confirmed and recorded. A plan does list the gap.
+- **A stricter period can make old refreshers late,** so that the full course is needed again. That goes
+  for a new requirement, and for a `PATCH` that adds a duty. A move that adds the duty avoids it.
+- **A `PATCH` doesn't change later moves.** So a duty that it adds ends at a move that was entered earlier.
+
+Trainers:
+- **Proposals can stop a rescheduling or a cut in capacity.** The 409 doesn't say whose they are, and a
+  trainer can't give up another team's place.
+- **A trainer's `/gaps` has only their own team,** even with a `site_id`, though they can read anyone's
+  training.
 
 ## What's proved, and what's tested
 ### Proved
@@ -205,7 +255,7 @@ preferred to a late one, or that the 14-day limit starts on the right day.
 
 The proofs don't cover a call that panics or runs out of time or memory, and don't say that a plan
 closes as many gaps as it could. That the rounds end is only tested, and so is which goes first of two
-gaps or classes that tie.
+gaps or classes that tie. test/same_plans.py pins two whole plans for 20,000 employees.
 src/core/model.tests compares 6,000 small plans, of one round or several, with a slow model. Half have
 moves. src/core/report_model.tests compares 3,000 people's reports with one that goes day by day.
 
@@ -231,7 +281,11 @@ day.
   a second or two.
 - That a place at the wrong site is removed, or listed in `elsewhere`. src/wrong_sites.tests checks every
   place after drawn moves, reschedulings, bookings and plans.
+- How long plans take. test/big_plans.py expects four hard ones within 20 s each. slow/drawn_companies.sh
+  draws more, and has one reach the limit. test/stays_healthy.py asks `/healthz` during plans and a
+  report, on four cores and on one.
 - Requests that race. src/races.tests runs a booking against a plan, and each of them against a cut in
   capacity, a rescheduling and an employee who is leaving, and a plan against a move. Other tests race
   bookings with bookings, and plans with plans. test/slow_plan.py checks that none of those, or a
-  change to a class, makes a slow plan start again.
+  change to a class, makes a slow plan start again, and that a waiting plan is refused if its token is
+  revoked.

@@ -1,5 +1,9 @@
 # Reviews
 
+Both bugs below are fixed, and the owner has decided every case. The first review's cases 1 and 2 have
+changed, as have the second's case 1 and the ids in its case 3. The rest stay as they are. NOTES.md
+records those decisions, and README.md gives the limits.
+
 ## 2027-01-07, of c0e1adc
 One bug, in a large company's plans. I found no wrong answer, lost data or leak between teams.
 
