@@ -176,9 +176,9 @@ booking, a change to a class, a leaver or another plan waits for a plan that's r
 
 **A request has 30 s, and then it's 503 and changes nothing.** A plan can still reach that:
 - If a company of some 5,000 or more has overlapping courses, and seats that are only about enough or
-  somewhat too few. It can then take hundreds of rounds. The 20,000 above did with 60 or 70 seats a
-  class, though not with 50 or 90. The 5,000 took 20 s with 18 seats for a year ahead, and would need
-  over 30 s with 24 or 28 seats for 18 months. A nearer `by`, or a plan for each site or team, is quicker.
+  somewhat too few. It can then take hundreds of rounds. The 20,000 above reached the limit with 70
+  seats a class for 18 months ahead, though not with 50 or 90. The 5,000 can take 20 s or more with 18
+  to 28 seats for a year or more ahead. A nearer `by`, or a plan for each site or team, is quicker.
 - If it has several hundred thousand places to save, which takes about 4 s for each 100,000.
 
 **The wait behind another plan counts toward the 30 s.** So a plan that would have finished alone can be
@@ -190,7 +190,7 @@ The owner has accepted these.
 
 Plans:
 - **A confirmed place closes its gap however long it's postponed.** If its class goes from day 10 to day
-  300, a plan with no `by` says nothing of it. A `by` before day 300 proposes an earlier class too.
+  300, a plan with no `by` says nothing of it. A `by` of day 60 gets a class on day 12 too.
 - **A class between two spells of a gap is never proposed.** If someone lacks a training now, doesn't need
   it from day 5, and does again from day 30, a class on day 20 doesn't close that gap.
 - **A later `by` can propose the same renewal twice.** Someone who's confirmed in a class whose pass
