@@ -280,7 +280,8 @@ day.
   database from before it, and test/large_class.py reschedules a class of 100,000 places, which takes
   a second or two.
 - That a place at the wrong site is removed, or listed in `elsewhere`. src/wrong_sites.tests checks every
-  place after drawn moves, reschedulings, bookings and plans.
+  place after drawn moves, reschedulings, bookings and plans, and test/many_places.py lists them among
+  100,000.
 - How long plans take. test/big_plans.py expects four hard ones within 20 s each. slow/drawn_companies.sh
   draws more, and has one reach the limit. test/stays_healthy.py asks `/healthz` during plans and a
   report, on four cores and on one.

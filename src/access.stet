@@ -6,6 +6,7 @@ import error
 import json { Json }
 import keys
 import sql { Row }
+import time { Date }
 import server/auth
 import server/db { Tx }
 import server/http { SignedIn, Staff }
@@ -162,8 +163,6 @@ pub fn roster(user: User) -> People {
   if user.role >= Int(Role.trainer) { People { rows: Employees.rows() } } else { team(user) }
 }
 
-pub fn whole_roster(_: Trainer) -> People { People { rows: Employees.rows() } }
-
 pub fn People.where(take self, condition: sql.Where<Employees>) -> People {
   People { rows: @rows.where(condition), own_team: @own_team }
 }
@@ -278,6 +277,23 @@ pub fn everyones_places(admin: Admin, _: SeatsTurn) -> Editable<Places> {
 // A trainer who reschedules a class may remove anyone's proposal, but no confirmed place.
 pub fn everyones_proposals(_: Trainer, _: SeatsTurn) -> Editable<Places> {
   Places.rows().restrict_to("not is_confirmed")
+}
+
+// When and where a class is held.
+pub data Venue { id: Int, day: Date, site_id: Int? }
+pub Venue is Row
+
+// Picks out the places whose person won't be at the class's site on its day. A class with no site
+// suits everyone. Each part is a lookup by key, since joins took minutes with stale statistics.
+pub fn is_at_wrong_site(venues: sql.Rows<Venue>) -> sql.Where<Places> {
+  """
+    (select venue.site_id <> coalesce(
+      (select move.site_id from {Moves.rows()}
+        where move.employee_id = place.employee_id and move.day <= venue.day
+        order by move.day desc limit 1),
+      (select employee.site_id from {Employees.rows()} where employee.id = place.employee_id)
+    ) from {venues} venue where venue.id = place.class_id)
+    """
 }
 
 pub data SeatsTaken { class_id: Int, taken: Int }

@@ -6,9 +6,8 @@ import time { Date }
 import server/db { Page, Tx }
 import server/http { Created }
 import server/verbs { Verbs }
-import ./access { Trainer, User }
+import ./access { Trainer, User, Venue }
 import ./api { Added, Only, Paging }
-import ./places { Venue }
 
 pub fn add_routes(edit router: access.Router) {
   router.read("GET /classes", list_classes)
@@ -84,11 +83,8 @@ fn change_class(trainer: Trainer, edit tx: Tx, id: Int, changes: Changes) {
   (day, site_id) = (changes.day else class.day, changes.site_id else class.site_id)
   if is_rescheduled {
     venue: sql.Rows<Venue> = "select {id} as id, {day}::date as day, {site_id} as site_id"
-    tx.execute("""
-      delete from {access.everyones_proposals(trainer, turn)} where class_id = {id} and employee_id in (
-        select employee_id from {places.at_wrong_site(access.whole_roster(trainer), venue)} wrong
-      )
-      """)
+    wrong = access.everyones_proposals(trainer, turn).where(access.is_at_wrong_site(venue))
+    tx.execute("delete from {wrong} where class_id = {id}")
   }
 
   _ = tx.execute_one<Int>("""

@@ -5,7 +5,7 @@ import sql { Row }
 import time { Date }
 import server/db { Page, Tx }
 import server/verbs { Verbs }
-import ./access { People, User }
+import ./access { User }
 import ./api { NoBody, Only, Paging }
 import ./classes { Class }
 import ./employees { Employee, Filter }
@@ -20,25 +20,6 @@ pub fn add_routes(edit router: access.Router) {
 // One that isn't confirmed is a proposal. It holds a seat all the same.
 pub data Place { class_id: Int, day: Date, employee_id: Int, is_confirmed: Bool }
 pub Place is Json, Row
-
-// When and where a class is held.
-pub data Venue { id: Int, day: Date, site_id: Int? }
-pub Venue is Row
-
-// The places in those classes whose person won't be at the class's site on its day. A class with no
-// site suits everyone.
-pub fn at_wrong_site(people: People, venues: sql.Rows<Venue>) -> sql.Rows<Place> {
-  """
-    select class_id, venue.day, employee_id, is_confirmed
-    from {venues} venue
-    join {people.places()} on place.class_id = venue.id
-    join {people.employees()} on employee.id = place.employee_id
-    where venue.site_id <> coalesce((
-      select move.site_id from {people.moves()}
-      where move.employee_id = employee.id and move.day <= venue.day order by move.day desc limit 1
-    ), employee.site_id)
-    """
-}
 
 fn list_upcoming(
   user: User,

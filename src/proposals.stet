@@ -3,11 +3,11 @@
 import cores
 import format
 import json { Json }
-import sql { Row }
+import sql
 import time { Date }
 import server/db { Tx }
 import server/verbs { Verbs }
-import ./access { People, User }
+import ./access { People, User, Venue }
 import ./api { NoBody, Only }
 import ./classes
 import ./core/choices { Offer, Person, Window }
@@ -15,7 +15,7 @@ import ./core/outcomes { Plan }
 import ./courses
 import ./employees { Filter }
 import ./gaps { Horizon }
-import ./places { Place, Venue }
+import ./places { Place }
 import ./records { Record }
 
 // A repeat just plans again, so it needs no idempotency key.
@@ -24,7 +24,7 @@ pub fn add_routes(edit router: access.Router) {
 }
 
 // A confirmed place in a class at a site where the person won't be on its day.
-data Elsewhere is Json, Row { employee_id: Int, class_id: Int, day: Date }
+data Elsewhere is Json { employee_id: Int, class_id: Int, day: Date }
 
 data Reply is Json { plan: format.Flat<Plan>, elsewhere: List<Elsewhere> }
 
@@ -44,21 +44,16 @@ fn replace_proposals(user: User, edit tx: Tx, horizon: Horizon, filter: Filter) 
   window = Window { today, by: horizon.last_day(today) }
   team = filter.applied_to(edit tx, access.team(user), today)
 
-  editable = access.places_to_edit(user, access.take_turn(edit tx))
+  places = access.places_to_edit(user, access.take_turn(edit tx))
   tx.execute("""
-    delete from {editable} where not is_confirmed and day > {today}
+    delete from {places} where not is_confirmed and day > {today}
       and employee_id in (select employee.id from {team.employees()})
     """)
 
-  venues: sql.Rows<Venue> = "select id, day, site_id from {access.classes()} where day >= {today}"
-  wrong = places.at_wrong_site(team, venues)
-  tx.execute("""
-    delete from {editable} where not is_confirmed and day = {today}
-      and employee_id in (select employee_id from {wrong} wrong where wrong.day = {today})
-    """)
-
-  // Those that are left are all confirmed.
-  elsewhere = tx.all<Elsewhere>("select * from {wrong} wrong order by day, employee_id")
+  // The only proposals that are left among these are today's.
+  wrong = load_at_wrong_site(edit tx, team, today)
+  unsuited = wrong.filter(place => not place.is_confirmed).map(place => place.employee_id)
+  tx.execute("delete from {places} where day = {today} and employee_id = any({unsuited})")
 
   lacking = records.load_lacking(edit tx, team, today, window.by)
   offers = load_offers(edit tx, today)
@@ -66,7 +61,7 @@ fn replace_proposals(user: User, edit tx: Tx, horizon: Horizon, filter: Filter) 
 
   // This can take seconds, and the core has other requests to answer, such as /healthz.
   plan = cores.compute(() => outcomes.plan_for(people, offers, window)) else fail api.out_of_time()
-  _ = tx.insert_all(editable, plan.proposals.map(each => {
+  _ = tx.insert_all(places, plan.proposals.map(each => {
     Place {
       class_id: each.class_id,
       day: each.day,
@@ -75,7 +70,17 @@ fn replace_proposals(user: User, edit tx: Tx, horizon: Horizon, filter: Filter) 
     }
   }))
 
+  elsewhere = wrong.filter(place => place.is_confirmed).map(place => {
+    Elsewhere { employee_id: place.employee_id, class_id: place.class_id, day: place.day }
+  })
+
   Reply { plan: format.Flat(plan), elsewhere }
+}
+
+fn load_at_wrong_site(edit tx: Tx, team: People, today: Date) -> List<Place> {
+  venues: sql.Rows<Venue> = "select id, day, site_id from {access.classes()}"
+  wrong = team.places().where(access.is_at_wrong_site(venues))
+  tx.all<Place>("select * from {wrong} where day >= {today} order by day, employee_id")
 }
 
 // These include today's classes, since a place in one may already be closing a gap.
