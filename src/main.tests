@@ -56,6 +56,12 @@ test "each route keeps teams apart, and each role to its own work" {
     :shared("/requirements/*"),
     :shared("/courses/*"),
 
+    // Anyone may list the sites, so a filter may tell whether one exists.
+    :shared_input("GET /employees", "site_id"),
+    :shared_input("GET /gaps", "site_id"),
+    :shared_input("GET /places", "site_id"),
+    :shared_input("POST /proposals", "site_id"),
+
     // Classes are open to every team.
     :shared_reply("GET /classes"),
     :shared_input("/classes/:class_id/places/*", "class_id"),
