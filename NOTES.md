@@ -1,7 +1,9 @@
 # Notes
 
 ## Open questions
-None.
+- **Should a plan that needs hundreds of rounds settle for less?** No, since making plans faster mustn't
+  change anyone's place. So a large company whose seats are only about enough can still get 503 for a
+  distant `by` (README.md). The other way is to stop after some rounds, which would break rules 5 and 7.
 
 ## Rules that must always hold
 1. Everything that my posts demand on any day from today through `by` is listed, once, and nothing

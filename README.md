@@ -168,13 +168,13 @@ the time for 20,000 employees goes on saving the places.
 | 2,000 | 20 | 8 | A year ahead | 3 s |
 | 5,000 | 20 | 20 | Six months ahead | 2 s |
 | 20,000 | 10 | 100 | Three months ahead | 2 s to 5 s |
-| 20,000 | 10 | 100 | One to two years ahead | 8 s to 13 s |
+| 20,000 | 10 | 100 | One to two years ahead | 7 s to 13 s |
 | 20,000, with 600,000 passes and three moves each | 30 | Up to 30 | Up to a year ahead | 6 s |
 
 `/healthz` stays 200 meanwhile, even on one core, and the server answers other requests. But a
 booking, a change to a class, a leaver or another plan waits for a plan that's running.
 
-**A request has 30 s, and then it's 503 and changes nothing.** A plan can still reach that:
+**A plan has 30 s, and then it's 503 and changes nothing.** It can still reach that:
 - If a company of some 5,000 or more has overlapping courses, and seats that are only about enough or
   somewhat too few. It can then take hundreds of rounds. The 20,000 above reached the limit with 70
   seats a class for 18 months ahead, though not with 50 or 90. The 5,000 can take 20 s or more with 18
